@@ -1,0 +1,71 @@
+// One go at a puzzle: where the player's hoops lie, and how many tosses that took.
+import ./floor { Spot, can_rest, misses, resting_spot, surrounds }
+import ./hoops { Arrangement, Hoop }
+import ./puzzle { Puzzle, bottle_count }
+
+pub type Game {
+  pub readonly puzzle: Puzzle,
+  pub readonly lying: Arrangement,
+  pub readonly tosses: Int,
+}
+  // No hoop rests passing through a bottle, whatever its flight did.
+  claim every hoop: Hoop {
+    if @lying.spot(hoop) is some(center) {
+      every bottle in @puzzle.bottles {
+        surrounds(center, bottle.spot) or misses(center, bottle.spot)
+      }
+    }
+  }
+
+pub fn Game.new(take puzzle: Puzzle) -> Game { Game { puzzle, lying: Arrangement {}, tosses: 0 } }
+
+// Takes the hoop off the floor, if it was there, and counts its toss.
+pub fn Game.launch(edit self, hoop: Hoop) {
+  claim @lying.spot(hoop) is none and @tosses == old @tosses + 1
+  claim every other: Hoop {
+    other == hoop or @lying.spot(other) == old @lying.spot(other)
+  }
+
+  @lying.put(hoop, none)
+  @tosses += 1
+}
+
+// Lays the hoop at the spot, or as near as it can lie.
+pub fn Game.land(edit self, hoop: Hoop, spot: Spot) {
+  claim if can_rest(spot, @puzzle.spots()) { @lying.spot(hoop) == spot }
+  claim every other: Hoop {
+    other == hoop or @lying.spot(other) == old @lying.spot(other)
+  }
+
+  @lying.put(hoop, resting_spot(spot, @puzzle.spots()))
+}
+
+pub fn Game.satisfied_count(self) -> Int {
+  @puzzle.bottles.count(bottle => bottle.verdict(@lying) == :satisfied)
+}
+
+pub fn Game.is_won(self) -> Bool {
+  claim result == (every bottle in @puzzle.bottles { @lying.around(bottle.spot) == bottle.label })
+
+  // A player is never told that they've won with a hoop in hand, nor refused the dealt answer.
+  claim if result {
+    every hoop: Hoop { @lying.spot(hoop) is not none }
+  }
+
+  claim if @lying == @puzzle.answer { result }
+
+  @satisfied_count() == bottle_count
+}
+
+// What a hoop that's down has got wrong, as counts of bottles.
+pub data Slips { missed: Int, caught: Int }
+
+pub fn Game.slips(self, hoop: Hoop) -> Slips {
+  wronged = @puzzle.bottles.filter(bottle => bottle.is_wronged_by(hoop, @lying))
+  missed = wronged.count(bottle => bottle.label.has(hoop))
+  Slips { missed, caught: wronged.size - missed }
+}
+
+pub fn Game.is_placed_well(self, hoop: Hoop) -> Bool {
+  @lying.spot(hoop) is not none and @slips(hoop) == Slips { missed: 0, caught: 0 }
+}
