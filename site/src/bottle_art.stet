@@ -1,0 +1,46 @@
+// A bottle from the front and from above.
+import ./camera { Camera }
+import ./floor { bottle_radius }
+import ./hoops { Hoop, Label }
+import ./puzzle { Bottle }
+import ./vector { Vector }
+import ./words { label_words }
+
+pub view StandingBottle(bottle: Bottle) {
+  <g class="bottle" transform={Camera.front.placement(Vector.at(bottle.spot))}>
+    <title>"Wants {label_words(bottle.label)}"</title>
+    <ellipse class="shadow" cy="4" rx="45" ry="33"/>
+    <path
+      class="glass"
+      d="M -38 0 V -80 C -38 -108 -14 -108 -14 -130 V -152 H 14 V -130 C 14 -108 38 -108 38 -80 V 0 A 38 28 0 0 1 -38 0 Z"
+    />
+    <path class="gleam" d="M -29 -82 C -27 -102 -7 -104 -6 -128 V -140"/>
+    <path class="paper" d="M -38 -72 Q 0 -56 38 -72 V -8 A 38 26 0 0 1 -38 -8 Z"/>
+    <g transform="translate(0 -22)"><Dots label={bottle.label}/></g>
+    <rect class="cap" x="-17" y="-162" width="34" height="17" rx="7"/>
+  </g>
+}
+
+pub view BottleTop(bottle: Bottle) {
+  <g class="bottle" transform={Camera.above.placement(Vector.at(bottle.spot))}>
+    <circle class="paper rim" r={bottle_radius}/>
+    <Dots label={bottle.label}/>
+  </g>
+}
+
+// Each color keeps its own corner of a label, for people who can't tell the colors apart.
+table dot_place(hoop: Hoop) -> (Int, Int) {
+  :red    => (0, -19)
+  :yellow => (-17, 10)
+  :blue   => (17, 10)
+}
+
+pub view Dots(label: Label) {
+  if label.is_blank() {
+    <path class="no-hoop" d="M -13 13 A 18 18 0 0 1 13 -13 A 18 18 0 0 1 -13 13 L 13 -13"/>
+  }
+  for hoop in label.hoops() {
+    (x, y) = dot_place(hoop)
+    <circle class="dot hoop-{hoop.name}" cx={x} cy={y} r="15.5"/>
+  }
+}
