@@ -107,6 +107,12 @@ fn is_crowding(a: Spot, b: Spot) -> Bool { (a.x - b.x).abs() < 105 and (a.y - b.
 fn is_worth_playing(puzzle: Puzzle, level: Level) -> Bool {
   labels: List<Label> = puzzle.bottles.map(bottle => bottle.label)
   Set.of(labels).size >= level.variety
-    and Hoop.all.all(hoop => labels.count(label => label.has(hoop)) >= 2)
+    and Hoop.all.all(hoop => is_entangled(hoop, labels))
     and puzzle.spots().all(spot => gap(spot, puzzle.answer) >= level.least_gap / 2.0)
+}
+
+// A hoop with one bottle, or with none that it shares, leaves nothing to work out.
+fn is_entangled(hoop: Hoop, labels: [Label]) -> Bool {
+  its_labels = labels.filter(label => label.has(hoop))
+  its_labels.size >= 2 and its_labels.any(label => label.hoops().size >= 2)
 }
