@@ -1,5 +1,44 @@
-main { max-width: 860px; margin: auto; padding: 14px 20px; background: none }
+/* On a wide screen, the stall is as large as the window's height allows. */
+main {
+  display: grid;
+  grid-template:
+    "header header" auto
+    "stage side" auto
+    "message side" 1fr / minmax(0, max(460px, (100dvh - 150px) * 1.225)) 350px;
+  justify-content: center;
+  gap: 14px 24px;
+  padding: 14px 20px;
+  background: none;
+}
+
+header { grid-area: header }
 h1 { font-size: 1.6rem; color: var(--cream) }
 
-.stage { overflow: hidden; border-radius: 16px; box-shadow: 0 0 0 3px var(--gold), 0 20px 60px #0009 }
+.stage {
+  grid-area: stage;
+  position: relative;
+  overflow: hidden;
+  border-radius: 16px;
+  box-shadow: 0 0 0 3px var(--gold), 0 20px 60px #0009;
+}
+
 .stage :global(#stall) { display: block; width: 100% }
+
+.message { grid-area: message; min-height: 3em; font-size: 1.02rem; text-align: center }
+
+aside {
+  grid-area: side;
+  align-self: start;
+  display: grid;
+  gap: 12px;
+  padding: 14px;
+  background: var(--panel);
+  border: 1px solid var(--edge);
+  border-radius: 16px;
+}
+
+@media (max-width: 860px) {
+  main { grid-template: "header" "stage" "message" "side" / minmax(0, 640px); gap: 10px; padding: 10px }
+  h1 { font-size: 1.15rem }
+  .message { font-size: 0.92rem }
+}

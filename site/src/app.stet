@@ -1,11 +1,12 @@
-import ./dealer { deal }
+import ./controls { Controls }
+import ./play
 import ./stall { Stall }
-
-var dealt = deal(1)
 
 view Page() {
   <main class="dark">
     <header><h1>"Three Rings, Nine Bottles"</h1></header>
-    <div class="stage"><Stall bottles={@dealt.puzzle.bottles}/></div>
+    <div class="stage"><Stall/></div>
+    <p class="message" role="status">{play.message}</p>
+    <aside><Controls/></aside>
   </main>
 }

@@ -1,5 +1,8 @@
-import test_tabs { css, open_tab }
+import test_tabs { css, open_tab, wait }
+import ./aim { Aim }
+import ./dealer { deal }
 import ./hoops { Hoop }
+import ./player { message, readings, set_aim, toss, toss_well, wait_for_landing, wild_aim }
 
 with test_tabs
 
@@ -13,4 +16,47 @@ test "nine bottles wear the dots of their labels" {
   }
 
   expect tab.count(css("#stall .no-hoop")) == bottles.count(each => each.label.is_blank())
+}
+
+test "each hoop keeps its own direction, arc and strength" {
+  tab = open_tab("/")
+  set_aim(tab, :red, Aim { direction: -25, arc: 40, strength: 80 })
+  expect readings(tab) == ["12.5° left", "40°", "80%"]
+  tab.click("Blue hoop")
+  expect readings(tab) == ["straight", "65°", "45%"]
+  tab.type("Direction", "20")
+  expect readings(tab)[0] == "10° right"
+  tab.click("Red hoop")
+  expect readings(tab) == ["12.5° left", "40°", "80%"]
+}
+
+test "a good toss hands over the next hoop, and a bad one is offered again" {
+  tab = open_tab("/")
+  toss_well(tab, :red)
+  expect message(tab).ends_with("It's around just the right bottles.")
+  expect tab.is_visible("Toss yellow") and tab.count(css(".rack .hoop-red .right")) == 1
+  toss(tab, :yellow, wild_aim)
+  expect message(tab).contains("It missed")
+  expect tab.is_visible("Toss yellow again") and tab.count(css(".rack .hoop-yellow .wrong")) == 1
+}
+
+test "a hoop that's tossed again leaves the floor, and there's only ever one of it" {
+  tab = open_tab("/")
+  toss(tab, :red, wild_aim)
+  expect tab.count(css("#stall .lying")) == 1
+  tab.click("Toss red again")
+  expect tab.count(css("#stall .lying")) == 0
+  wait_for_landing(tab)
+  expect tab.count(css("#stall .lying .hoop-red")) == 1
+}
+
+test "the next hoop can be picked and aimed while one is in the air" {
+  tab = open_tab("/")
+  set_aim(tab, :red, deal(1).aims[0])
+  tab.click("Toss red")
+  wait(300ms)
+  set_aim(tab, :blue, wild_aim)
+  wait_for_landing(tab)
+  expect message(tab).starts_with("Red") and message(tab).ends_with("the right bottles.")
+  expect tab.is_visible("Toss blue") and readings(tab) == ["40° left", "72°", "15%"]
 }

@@ -40,6 +40,12 @@ pub fn Flight.pose_at(self, seconds: F64) -> Pose {
 // Where the hoop stopped. The game has the last word on whether it may lie there.
 pub fn Flight.end(self) -> Spot { @pose_at(@seconds()).center.nearest_spot() }
 
+// How far the hoop went on after it first hit something.
+pub fn Flight.skid(self) -> F64 {
+  first = @knocks.first() else return 0.0
+  (Vector.at(@end()) - @pose_at(first.seconds).center).flat().length()
+}
+
 pub fn fly(aim: Aim, breeze: Breeze, bottles: [Spot]) -> Flight {
   var hoop = Motion { center: hand, velocity: aim.velocity() }
   var flight = Flight { poses: [Pose { center: hand }] }

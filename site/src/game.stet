@@ -69,3 +69,9 @@ pub fn Game.slips(self, hoop: Hoop) -> Slips {
 pub fn Game.is_placed_well(self, hoop: Hoop) -> Bool {
   @lying.spot(hoop) is not none and @slips(hoop) == Slips { missed: 0, caught: 0 }
 }
+
+// The hoop to offer after a toss: the same one again if it's wrong, or else one that's still to do.
+pub fn Game.hoop_after(self, tossed: Hoop) -> Hoop {
+  if not @is_placed_well(tossed) { return tossed }
+  Hoop.all.first_where(hoop => not @is_placed_well(hoop)) else tossed
+}

@@ -1,16 +1,50 @@
 // The stall as the player sees it, from the counter.
+import ./aim { hand }
 import ./bottle_art { StandingBottle }
 import ./camera { Camera }
-import ./puzzle { Bottle }
+import ./flight { Pose }
+import ./hoop_art { ArcDots, ChalkRing, HoopShadow, HoopSlice, LyingHoops }
+import ./play { Airborne }
 import ./scenery { Awning, Booth, Counter }
 
-pub view Stall(bottles: [Bottle]) {
+const far_away = 10_000.0
+
+// The hoop that's off the floor, whether it's in the air or waiting in the hand.
+live raised: Airborne? = if play.can_toss {
+  Airborne { hoop: play.chosen, pose: Pose { center: hand } }
+} else {
+  play.airborne
+}
+
+pub view Stall() {
   <svg id="stall" viewBox={Camera.front.view_box()} role="img" aria-label="The stall">
     <Booth/>
-    for index, bottle in bottles.sorted_by(each => -each.spot.y) key index {
-      <StandingBottle bottle={bottle}/>
+    <LyingHoops camera={:front} lying={play.game.lying}/>
+    if play.can_toss {
+      <ChalkRing camera={:front} hoop={play.chosen} aim={play.aim}/>
     }
+    if play.airborne is some(airborne) { <HoopShadow camera={:front} pose={airborne.pose}/> }
     <Counter/>
+    <BottlesAndHoop/>
+    if play.can_toss { <ArcDots hoop={play.chosen} aim={play.aim}/> }
     <Awning/>
   </svg>
+}
+
+// These are drawn from the back to the front, with a slice of the raised hoop behind each bottle.
+view BottlesAndHoop() {
+  live bottles = play.game.puzzle.bottles.sorted_by(bottle => -bottle.spot.y)
+  live depths = [far_away] + @bottles.map(bottle => F64(bottle.spot.y)) + [-far_away]
+
+  for index in 0..=@bottles.size {
+    if @raised is some(raised) {
+      <HoopSlice
+        hoop={raised.hoop}
+        pose={raised.pose}
+        near={@depths[index + 1]}
+        far={@depths[index]}
+      />
+    }
+    if @bottles.get(index) is some(bottle) { <StandingBottle bottle={bottle}/> }
+  }
 }

@@ -1,5 +1,10 @@
 // The sentences that the page says about a game.
-import ./hoops { Label }
+import ./aim { Aim }
+import ./flight { Flight }
+import ./game { Game, Slips }
+import ./hoops { Hoop, Label }
+
+pub const opening = "Land each hoop around every bottle that wears its dot, and around no others."
 
 // Such as "red and blue", or "no hoop".
 pub fn label_words(label: Label) -> Text {
@@ -9,4 +14,33 @@ pub fn label_words(label: Label) -> Text {
     [first, second] => "{first.name} and {second.name}"
     else => "all three"
   }
+}
+
+pub fn toss_report(hoop: Hoop, flight: Flight, game: Game) -> Text {
+  if game.lying.spot(hoop) is none { return "{hoop.title} found nowhere to lie, and is back." }
+  "{hoop.title} {flight_words(flight)}. {slip_words(game.slips(hoop))}"
+}
+
+fn flight_words(flight: Flight) -> Str {
+  if flight.was_wedged { return "got stuck, and sprang free" }
+  if flight.knocks.any(knock => knock.surface is :neck(_)) { return "clipped a neck" }
+  if flight.knocks.any(knock => knock.surface is :body(_)) { return "bounced off a bottle" }
+  if flight.knocks.any(knock => knock.surface is :wall) { return "bounced off the side" }
+  if flight.skid() > 60.0 { "skidded to a stop" } else { "dropped cleanly" }
+}
+
+fn slip_words(slips: Slips) -> Text {
+  missed = "missed {slips.missed.with_noun("bottle", "bottles")} with its dot"
+  caught = "caught {slips.caught.with_noun("bottle", "bottles")} without its dot"
+  match (slips.missed, slips.caught) {
+    (0, 0) => "It's around just the right bottles."
+    (_, 0) => "It {missed}."
+    (0, _) => "It {caught}."
+    else => "It {missed}, and caught {slips.caught} without."
+  }
+}
+
+pub fn direction_words(aim: Aim) -> Text {
+  if aim.direction == 0 { return "straight" }
+  "{aim.degrees().abs()}° {if aim.direction < 0 { "left" } else { "right" }}"
 }

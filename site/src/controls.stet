@@ -1,0 +1,77 @@
+// The panel where the player picks a hoop, sets its aim and tosses it.
+import icons { Icon }
+import ./aim { Aim, highest_arc, lowest_arc, widest_direction }
+import ./hoops { Hoop }
+import ./play
+import ./words { direction_words }
+
+pub view Controls() {
+  <section class="controls hoop-{play.chosen.name}" aria-label="Your toss">
+    <div class="rack" role="group" aria-label="Hoop">
+      for hoop in Hoop.all { <HoopButton hoop={hoop}/> }
+    </div>
+    <Slider
+      name="Direction"
+      low={-widest_direction}
+      high={widest_direction}
+      setting={play.aim.direction}
+      reading={direction_words(play.aim)}
+      on.set={play.set_aim(Aim { ..play.aim, direction: value })}
+    />
+    <Slider
+      name="Arc"
+      low={lowest_arc}
+      high={highest_arc}
+      setting={play.aim.arc}
+      reading="{play.aim.arc}°"
+      on.set={play.set_aim(Aim { ..play.aim, arc: value })}
+    />
+    <Slider
+      name="Strength"
+      low={0}
+      high={100}
+      setting={play.aim.strength}
+      reading="{play.aim.strength}%"
+      on.set={play.set_aim(Aim { ..play.aim, strength: value })}
+    />
+    // This isn't `disabled` during a toss, since it would lose the keyboard's focus each time.
+    <button id="toss" aria-disabled={not play.can_toss} on.click={play.toss()}>
+      "Toss {play.chosen.name}"
+      if play.game.lying.spot(play.chosen) is not none { " again" }
+    </button>
+  </section>
+}
+
+view HoopButton(hoop: Hoop) {
+  <button
+    class="hoop-{hoop.name}"
+    aria-label="{hoop.title} hoop"
+    aria-pressed={play.chosen == hoop}
+    on.click={play.choose(hoop)}
+  >
+    <span class="ring">
+      if play.game.is_placed_well(hoop) {
+        <Icon class="right" name={icons.check}/>
+      } else if play.game.lying.spot(hoop) is not none {
+        <Icon class="wrong" name={icons.x}/>
+      }
+    </span>
+    {hoop.title}
+  </button>
+}
+
+view Slider(name: Str, low: Int, high: Int, setting: Int, reading: Str, on.set: Int) {
+  <label class="slider">
+    <span>{name}</span>
+    <input
+      type="range"
+      min={low}
+      max={high}
+      aria-label={name}
+      aria-valuetext={reading}
+      value={setting}
+      on.input={on.set(value.clamp(low, high))}
+    />
+    <span class="reading">{reading}</span>
+  </label>
+}

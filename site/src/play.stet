@@ -1,0 +1,60 @@
+// The round that's being played, and the hoop that's in the air.
+import ./aim { Aim }
+import ./dealer { deal }
+import ./flight { Flight, Pose, fly }
+import ./game { Game }
+import ./hoops { Hoop }
+import ./words
+
+pub data Airborne { hoop: Hoop, pose: Pose }
+
+pub var dealt = deal(1)
+pub var game = Game(@dealt.puzzle)
+pub var chosen = Hoop.red
+pub var airborne: Airborne? = none
+pub var message: Text = words.opening
+
+// Each hoop remembers its aim, so that a near miss can be corrected.
+var aims = List.filled(3, Aim {})
+
+pub live aim = @aims[Int(@chosen)]
+pub live is_won = @game.is_won()
+pub live can_toss = @airborne is none and not @is_won
+
+pub fn choose(hoop: Hoop) { @chosen = hoop }
+
+pub fn set_aim(new_aim: Aim) { @aims[Int(@chosen)] = new_aim }
+
+pub action toss() {
+  skip if running
+
+  if @can_toss { await throw(@chosen) }
+}
+
+fn throw(hoop: Hoop) {
+  flight = fly(@aims[Int(hoop)], @dealt.breeze, @game.puzzle.spots())
+  @game.launch(hoop)
+  @message = "{hoop.title} is in the air…"
+  await play_back(hoop, flight)
+  @game.land(hoop, flight.end())
+  @message = words.toss_report(hoop, flight, @game)
+
+  // A player who has already picked up another hoop keeps it.
+  if @chosen == hoop { @chosen = @game.hoop_after(hoop) }
+}
+
+fn play_back(hoop: Hoop, flight: Flight) {
+  @airborne = Airborne { hoop, pose: flight.pose_at(0.0) }
+  var seconds = 0.0
+  var last_frame = await Window.next_frame()
+  while seconds < flight.seconds() {
+    now = await Window.next_frame()
+
+    // A hidden tab gets no frames, so a long gap counts as a short one.
+    seconds += min(now - last_frame, 100.0) / 1000.0
+    last_frame = now
+    @airborne = Airborne { hoop, pose: flight.pose_at(seconds) }
+  }
+
+  @airborne = none
+}

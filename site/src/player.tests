@@ -1,0 +1,33 @@
+// What a player does, for the page's tests.
+import test_tabs { BrowserTab, becomes_true, css, role }
+import ./aim { Aim }
+import ./dealer { Round, deal }
+import ./hoops { Hoop }
+
+// This falls in the near left corner, short of every bottle in the first round.
+pub const wild_aim = Aim { direction: -80, arc: 72, strength: 15 }
+
+pub fn message(tab: BrowserTab) -> Text { tab.texts(css(".message")).join("") }
+
+pub fn readings(tab: BrowserTab) -> List<Text> { tab.texts(css(".reading")) }
+
+pub fn set_aim(tab: BrowserTab, hoop: Hoop, aim: Aim) {
+  tab.click("{hoop.title} hoop")
+  tab.type("Direction", "{aim.direction}")
+  tab.type("Arc", "{aim.arc}")
+  tab.type("Strength", "{aim.strength}")
+}
+
+pub fn wait_for_landing(tab: BrowserTab) {
+  expect becomes_true(10s, () => not message(tab).ends_with("in the air…"))
+}
+
+pub fn toss(tab: BrowserTab, hoop: Hoop, aim: Aim) {
+  set_aim(tab, hoop, aim)
+  tab.click(css("#toss"))
+  wait_for_landing(tab)
+}
+
+pub fn toss_well(tab: BrowserTab, hoop: Hoop, round: Round = 1) {
+  toss(tab, hoop, deal(round).aims[Int(hoop)])
+}
