@@ -40,5 +40,6 @@ aside {
 @media (max-width: 860px) {
   main { grid-template: "header" "stage" "message" "side" / minmax(0, 640px); gap: 10px; padding: 10px }
   h1 { font-size: 1.15rem }
+  aside > :global(.plan) { order: 1 }
   .message { font-size: 0.92rem }
 }

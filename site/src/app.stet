@@ -1,4 +1,5 @@
 import ./controls { Controls }
+import ./plan { Plan }
 import ./play
 import ./stall { Stall }
 
@@ -7,6 +8,9 @@ view Page() {
     <header><h1>"Three Rings, Nine Bottles"</h1></header>
     <div class="stage"><Stall/></div>
     <p class="message" role="status">{play.message}</p>
-    <aside><Controls/></aside>
+    <aside>
+      <Plan/>
+      <Controls/>
+    </aside>
   </main>
 }

@@ -58,5 +58,5 @@ test "the next hoop can be picked and aimed while one is in the air" {
   set_aim(tab, :blue, wild_aim)
   wait_for_landing(tab)
   expect message(tab).starts_with("Red") and message(tab).ends_with("the right bottles.")
-  expect tab.is_visible("Toss blue") and readings(tab) == ["40° left", "72°", "15%"]
+  expect tab.is_visible("Toss blue") and readings(tab) == ["40° right", "72°", "15%"]
 }

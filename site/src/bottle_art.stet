@@ -2,12 +2,12 @@
 import ./camera { Camera }
 import ./floor { bottle_radius }
 import ./hoops { Hoop, Label }
-import ./puzzle { Bottle }
+import ./puzzle { Bottle, Verdict }
 import ./vector { Vector }
 import ./words { label_words }
 
-pub view StandingBottle(bottle: Bottle) {
-  <g class="bottle" transform={Camera.front.placement(Vector.at(bottle.spot))}>
+pub view StandingBottle(bottle: Bottle, verdict: Verdict) {
+  <g class="bottle is-{verdict.name}" transform={Camera.front.placement(Vector.at(bottle.spot))}>
     <title>"Wants {label_words(bottle.label)}"</title>
     <ellipse class="shadow" cy="4" rx="45" ry="33"/>
     <path
@@ -18,14 +18,24 @@ pub view StandingBottle(bottle: Bottle) {
     <path class="paper" d="M -38 -72 Q 0 -56 38 -72 V -8 A 38 26 0 0 1 -38 -8 Z"/>
     <g transform="translate(0 -22)"><Dots label={bottle.label}/></g>
     <rect class="cap" x="-17" y="-162" width="34" height="17" rx="7"/>
+    <g transform="translate(0 -100)"><Badge verdict={verdict}/></g>
   </g>
 }
 
-pub view BottleTop(bottle: Bottle) {
-  <g class="bottle" transform={Camera.above.placement(Vector.at(bottle.spot))}>
+pub view BottleTop(bottle: Bottle, verdict: Verdict) {
+  <g class="bottle is-{verdict.name}" transform={Camera.above.placement(Vector.at(bottle.spot))}>
     <circle class="paper rim" r={bottle_radius}/>
     <Dots label={bottle.label}/>
+    <g transform="translate(40 -40) scale(1.2)"><Badge verdict={verdict}/></g>
   </g>
+}
+
+view Badge(verdict: Verdict) {
+  match verdict {
+    :satisfied => <g class="mark"><circle r="20"/><path d="M -9 1 l 6 7 l 12 -15"/></g>
+    :wrong => <g class="mark"><circle r="20"/><path d="M -8 -8 l 16 16 m 0 -16 l -16 16"/></g>
+    :pending => {}
+  }
 }
 
 // Each color keeps its own corner of a label, for people who can't tell the colors apart.

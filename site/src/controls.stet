@@ -61,8 +61,8 @@ view HoopButton(hoop: Hoop) {
 }
 
 view Slider(name: Str, low: Int, high: Int, setting: Int, reading: Str, on.set: Int) {
-  <label class="slider">
-    <span>{name}</span>
+  <div class="slider">
+    <span aria-hidden="true">{name}</span>
     <input
       type="range"
       min={low}
@@ -73,5 +73,5 @@ view Slider(name: Str, low: Int, high: Int, setting: Int, reading: Str, on.set: 
       on.input={on.set(value.clamp(low, high))}
     />
     <span class="reading">{reading}</span>
-  </label>
+  </div>
 }

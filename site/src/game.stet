@@ -1,7 +1,7 @@
 // One go at a puzzle: where the player's hoops lie, and how many tosses that took.
 import ./floor { Spot, can_rest, misses, resting_spot, surrounds }
-import ./hoops { Arrangement, Hoop }
-import ./puzzle { Puzzle, bottle_count }
+import ./hoops { Arrangement, Hoop, Label }
+import ./puzzle { Puzzle, Verdict, bottle_count }
 
 pub type Game {
   pub readonly puzzle: Puzzle,
@@ -74,4 +74,20 @@ pub fn Game.is_placed_well(self, hoop: Hoop) -> Bool {
 pub fn Game.hoop_after(self, tossed: Hoop) -> Hoop {
   if not @is_placed_well(tossed) { return tossed }
   Hoop.all.first_where(hoop => not @is_placed_well(hoop)) else tossed
+}
+
+// How the bottles fare that are inside just these hoops. It's none if there are no such bottles.
+pub fn Game.region_verdict(self, region: Label) -> Verdict? {
+  spec within = @puzzle.bottles.filter(bottle => @lying.around(bottle.spot) == region)
+  claim (result is none) == within.is_empty()
+  claim if result == :satisfied {
+    every bottle in within { bottle.label == region }
+  }
+
+  claim (result == :wrong) == (any bottle in within { bottle.verdict(@lying) == :wrong })
+
+  bottles = @puzzle.bottles.filter(bottle => @lying.around(bottle.spot) == region)
+  if bottles.is_empty() { return none }
+  if bottles.any(bottle => bottle.verdict(@lying) == :wrong) { return :wrong }
+  if bottles.all(bottle => bottle.label == region) { :satisfied } else { :pending }
 }

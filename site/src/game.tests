@@ -38,3 +38,15 @@ test "a hoop finds somewhere to lie, wherever it's dropped" (hoop: Hoop, spot: S
   game.play(hoop, spot)
   expect game.lying.spot(hoop) is some(center) and can_rest(center, game.puzzle.spots())
 }
+
+test "a region is only as good as its worst bottle" {
+  var game = Game(sample_puzzle())
+  game.play(:red, red_spot)
+  expect game.region_verdict(Label { red: true }) == :pending
+  game.play(:blue, blue_spot)
+  expect game.region_verdict(Label { red: true, yellow: true }) is none
+  game.play(:yellow, yellow_spot)
+  expect game.region_verdict(Label { red: true }) == :satisfied
+  game.play(:yellow, Spot { x: 390, y: 850 })
+  expect game.region_verdict(Label { red: true }) == :wrong
+}

@@ -4,8 +4,8 @@ import ./aim { Aim }
 import ./dealer { Round, deal }
 import ./hoops { Hoop }
 
-// This falls in the near left corner, short of every bottle in the first round.
-pub const wild_aim = Aim { direction: -80, arc: 72, strength: 15 }
+// This falls in the near right corner, clear of every bottle in the first round.
+pub const wild_aim = Aim { direction: 80, arc: 72, strength: 15 }
 
 pub fn message(tab: BrowserTab) -> Text { tab.texts(css(".message")).join("") }
 

@@ -5,6 +5,7 @@ import ./camera { Camera }
 import ./flight { Pose }
 import ./hoop_art { ArcDots, ChalkRing, HoopShadow, HoopSlice, LyingHoops }
 import ./play { Airborne }
+import ./regions { Regions }
 import ./scenery { Awning, Booth, Counter }
 
 const far_away = 10_000.0
@@ -19,6 +20,7 @@ live raised: Airborne? = if play.can_toss {
 pub view Stall() {
   <svg id="stall" viewBox={Camera.front.view_box()} role="img" aria-label="The stall">
     <Booth/>
+    <Regions camera={:front} game={play.game}/>
     <LyingHoops camera={:front} lying={play.game.lying}/>
     if play.can_toss {
       <ChalkRing camera={:front} hoop={play.chosen} aim={play.aim}/>
@@ -45,6 +47,8 @@ view BottlesAndHoop() {
         far={@depths[index]}
       />
     }
-    if @bottles.get(index) is some(bottle) { <StandingBottle bottle={bottle}/> }
+    if @bottles.get(index) is some(bottle) {
+      <StandingBottle bottle={bottle} verdict={bottle.verdict(play.game.lying)}/>
+    }
   }
 }

@@ -2,7 +2,8 @@
 import ./aim { Aim }
 import ./flight { Flight }
 import ./game { Game, Slips }
-import ./hoops { Hoop, Label }
+import ./hoops { Arrangement, Hoop, Label }
+import ./puzzle { Bottle }
 
 pub const opening = "Land each hoop around every bottle that wears its dot, and around no others."
 
@@ -14,6 +15,12 @@ pub fn label_words(label: Label) -> Text {
     [first, second] => "{first.name} and {second.name}"
     else => "all three"
   }
+}
+
+pub fn bottle_words(bottle: Bottle, lying: Arrangement) -> Text {
+  wants = "Wants {label_words(bottle.label)}"
+  if bottle.verdict(lying) == :satisfied { return "{wants}, and is satisfied." }
+  "{wants}, but is in {label_words(lying.around(bottle.spot))}."
 }
 
 pub fn toss_report(hoop: Hoop, flight: Flight, game: Game) -> Text {

@@ -1,0 +1,111 @@
+// These read back what the page shows about the first round. From left to right, its bottles are at
+// (-352, 209), (-332, 976), (-191, 811), (-170, 385), (-137, 600), (-86, 850), (-15, 377),
+// (67, 751) and (247, 648). The answer has red at (189, 658), yellow at (-76, 738), and blue at
+// (-126, 485).
+import test_tabs { BrowserTab, css, open_tab, wait }
+import ./dealer { deal }
+import ./hoops { Hoop }
+import ./player { message, toss, toss_well }
+
+with test_tabs
+
+fn tally(tab: BrowserTab) -> List<Text> { tab.texts(css(".tally dd")) }
+
+// How many bottles have a tick and how many a cross, on which both pictures have to agree.
+fn marks(tab: BrowserTab) -> (Int, Int) {
+  expect tab.count(css("#stall .bottle.is-satisfied"))
+    == tab.count(css("#plan .bottle.is-satisfied"))
+  expect tab.count(css("#stall .bottle.is-wrong")) == tab.count(css("#plan .bottle.is-wrong"))
+  (tab.count(css("#plan .is-satisfied .mark")), tab.count(css("#plan .is-wrong .mark")))
+}
+
+test "the tally and the ticks follow each toss" {
+  tab = open_tab("/")
+  expect tally(tab) == ["2 of 9", "0"] and marks(tab) == (2, 0)
+  toss_well(tab, :red)
+  expect tally(tab) == ["3 of 9", "1"] and marks(tab) == (3, 0)
+  toss_well(tab, :blue)
+  expect tally(tab) == ["5 of 9", "2"] and marks(tab) == (5, 0)
+  toss_well(tab, :yellow)
+  expect tally(tab) == ["9 of 9", "3"] and marks(tab) == (9, 0)
+}
+
+test "the yellow hoop in blue's place is described bottle by bottle" {
+  tab = open_tab("/")
+  toss(tab, :yellow, deal(1).aims[2])
+  expect message(tab).ends_with("It missed 3 bottles with its dot, and caught 2 without.")
+  expect marks(tab) == (2, 5)
+  expect tab.texts(css(".plan li")) == [
+    "Wants no hoop, and is satisfied.",
+    "Wants no hoop, and is satisfied.",
+    "Wants yellow only, but is in no hoop.",
+    "Wants blue only, but is in yellow only.",
+    "Wants yellow and blue, but is in yellow only.",
+    "Wants yellow only, but is in no hoop.",
+    "Wants blue only, but is in yellow only.",
+    "Wants red and yellow, but is in no hoop.",
+    "Wants red only, but is in no hoop.",
+  ]
+}
+
+test "a second press while a hoop is in the air isn't a second toss" {
+  tab = open_tab("/")
+  tab.double_click("Toss red")
+  wait(10s)
+  expect tally(tab)[1] == "1"
+}
+
+test "regions are lit when their bottles are satisfied, and striped when one is wrong" {
+  tab = open_tab("/")
+  expect tab.count(css(".region")) == 0
+  toss_well(tab, :red)
+  expect tab.count(css("#plan .region")) == 1
+    and tab.count(css("#plan .region-red.is-pending")) == 1
+  toss_well(tab, :yellow)
+  expect tab.count(css("#plan .region.is-satisfied")) == 2
+  expect tab.count(css("#plan .region-yellow.is-pending")) == 1
+  expect tab.count(css("#plan .stripes")) == 0
+  toss(tab, :blue, deal(1).aims[0])
+  expect tab.count(css("#plan .region-purple.is-wrong")) == 1
+  expect tab.count(css("#plan .region-blue.is-empty")) == 1
+  expect tab.count(css("#plan .stripes")) == 3
+}
+
+// Whether a clip lets paint through at a place. Its path is a circle, which may be cut out of a
+// rectangle, and the circle's first point is its rightmost.
+fn lets_through(tab: BrowserTab, clipped: Str, x: F64, y: F64) -> Bool {
+  id = (tab.attribute(css(clipped), "clip-path") else "").replace("url(", "").replace(")", "")
+  outline = tab.attribute(css("{id} path"), "d") else panic("there's no such clip")
+  numbers = (outline.cut_last('M').1 else "").words().list().filter_map(word => word.to_float())
+  is_in_circle = (numbers[0] - 240.0 - x).hypot(1120.0 - numbers[1] - y) < 240.0
+  is_in_circle != (tab.attribute(css("{id} path"), "clip-rule") == "evenodd")
+}
+
+fn paints_at(tab: BrowserTab, x: F64, y: F64) -> List<Str> {
+  colors: List<Str> = ["red", "yellow", "blue", "orange", "purple", "green", "white"]
+  colors.filter(color => ["", "> g", "> g > g"].all(between => {
+    lets_through(tab, "#plan g:has({between} > .region-{color})", x, y)
+  }))
+}
+
+test "each region is painted where its hoops overlap, in their mixed color" {
+  tab = open_tab("/")
+  for hoop in Hoop.all { toss_well(tab, hoop) }
+  expect paints_at(tab, 330.0, 560.0) == ["red"]
+  expect paints_at(tab, -240.0, 730.0) == ["yellow"]
+  expect paints_at(tab, -280.0, 420.0) == ["blue"]
+  expect paints_at(tab, 67.0, 751.0) == ["orange"]
+  expect paints_at(tab, 80.0, 490.0) == ["purple"]
+  expect paints_at(tab, -210.0, 640.0) == ["green"]
+  expect paints_at(tab, 20.0, 600.0) == ["white"]
+  expect paints_at(tab, 450.0, 200.0).is_empty()
+}
+
+test "hoops and bottles are drawn where they are" {
+  tab = open_tab("/")
+  toss_well(tab, :red)
+  outline = tab.attribute(css("#plan .lying .hoop-red .paint"), "d") else ""
+  expect outline.starts_with("M 429.0 462.0 ")
+  expect tab.attribute(css("#plan .bottle:has(.hoop-red):has(.hoop-yellow)"), "transform")
+    == "translate(67.0 369.0) scale(1.000)"
+}
