@@ -64,3 +64,12 @@ pub fn Aim.point_along(self, share: F64) -> Vector {
   seconds = share * @seconds_in_air()
   hand + @velocity() * seconds - Vector { z: gravity * seconds * seconds / 2.0 }
 }
+
+// Moves each setting by so many steps, and stops at its limit.
+pub fn Aim.nudged(self, direction: Int = 0, arc: Int = 0, strength: Int = 0) -> Aim {
+  Aim {
+    direction: (@direction + direction).clamp(-widest_direction, widest_direction),
+    arc: (@arc + arc).clamp(lowest_arc, highest_arc),
+    strength: (@strength + strength).clamp(0, 100),
+  }
+}

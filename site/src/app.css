@@ -22,8 +22,6 @@ h1 { font-size: 1.6rem; color: var(--cream) }
   box-shadow: 0 0 0 3px var(--gold), 0 20px 60px #0009;
 }
 
-.stage :global(#stall) { display: block; width: 100% }
-
 .message { grid-area: message; min-height: 3em; font-size: 1.02rem; text-align: center }
 
 aside {

@@ -1,13 +1,15 @@
-import test_tabs { css, open_tab, wait }
+import test_tabs { css, wait }
 import ./aim { Aim }
 import ./dealer { deal }
 import ./hoops { Hoop }
-import ./player { message, readings, set_aim, toss, toss_well, wait_for_landing, wild_aim }
+import ./player {
+  message, open_stall, readings, set_aim, toss, toss_well, wait_for_landing, wild_aim,
+}
 
 with test_tabs
 
 test "nine bottles wear the dots of their labels" {
-  tab = open_tab("/")
+  tab = open_stall()
   expect tab.count(css("#stall .bottle")) == 9
   bottles = deal(1).puzzle.bottles
   for hoop in Hoop.all {
@@ -19,7 +21,7 @@ test "nine bottles wear the dots of their labels" {
 }
 
 test "each hoop keeps its own direction, arc and strength" {
-  tab = open_tab("/")
+  tab = open_stall()
   set_aim(tab, :red, Aim { direction: -25, arc: 40, strength: 80 })
   expect readings(tab) == ["12.5° left", "40°", "80%"]
   tab.click("Blue hoop")
@@ -31,7 +33,7 @@ test "each hoop keeps its own direction, arc and strength" {
 }
 
 test "a good toss hands over the next hoop, and a bad one is offered again" {
-  tab = open_tab("/")
+  tab = open_stall()
   toss_well(tab, :red)
   expect message(tab).ends_with("It's around just the right bottles.")
   expect tab.is_visible("Toss yellow") and tab.count(css(".rack .hoop-red .right")) == 1
@@ -41,7 +43,7 @@ test "a good toss hands over the next hoop, and a bad one is offered again" {
 }
 
 test "a hoop that's tossed again leaves the floor, and there's only ever one of it" {
-  tab = open_tab("/")
+  tab = open_stall()
   toss(tab, :red, wild_aim)
   expect tab.count(css("#stall .lying")) == 1
   tab.click("Toss red again")
@@ -51,7 +53,7 @@ test "a hoop that's tossed again leaves the floor, and there's only ever one of 
 }
 
 test "the next hoop can be picked and aimed while one is in the air" {
-  tab = open_tab("/")
+  tab = open_stall()
   set_aim(tab, :red, deal(1).aims[0])
   tab.click("Toss red")
   wait(300ms)

@@ -31,7 +31,7 @@
 .wrong { color: var(--bad); stroke-width: 4 }
 
 .slider { display: grid; grid-template-columns: 4.6rem 1fr 5.2rem; align-items: center; gap: 8px; min-height: 28px }
-.slider input { width: 100%; min-width: 0; accent-color: var(--hoop); --primary: var(--hoop); --primary-text: var(--hoop) }
+.slider input { width: 100%; min-width: 0 }
 .reading { color: var(--faint); text-align: end; white-space: nowrap; font-variant-numeric: tabular-nums }
 
 #toss {

@@ -1,5 +1,5 @@
 .plan { display: grid; gap: 8px }
-#plan { display: block; width: 100%; background: #120d18; border-radius: 10px }
+.plan :global(#plan) { background: #120d18; border-radius: 10px }
 
 .tally { display: flex; justify-content: space-between; margin: 0; padding: 0 4px }
 .tally div { display: flex; align-items: baseline; gap: 8px }

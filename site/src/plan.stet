@@ -1,6 +1,6 @@
 // The stall from above, where it's easier to judge what a hoop will cover.
+import ./aiming { AimingPicture }
 import ./bottle_art { BottleTop }
-import ./camera { Camera }
 import ./hoop_art { ChalkRing, HoopShadow, LyingHoops }
 import ./play
 import ./puzzle { bottle_count }
@@ -14,7 +14,7 @@ pub view Plan() {
       <div><dt>"Satisfied"</dt><dd>"{play.game.satisfied_count()} of {bottle_count}"</dd></div>
       <div><dt>"Tosses"</dt><dd>"{play.game.tosses}"</dd></div>
     </dl>
-    <svg id="plan" viewBox={Camera.above.view_box()} role="img" aria-label="The stall from above">
+    <AimingPicture camera={:above} id="plan" aria-label="The stall from above">
       <Boards camera={:above}/>
       <Regions camera={:above} game={play.game}/>
       <LyingHoops camera={:above} lying={play.game.lying}/>
@@ -25,7 +25,7 @@ pub view Plan() {
       for index, bottle in play.game.puzzle.bottles key index {
         <BottleTop bottle={bottle} verdict={bottle.verdict(play.game.lying)}/>
       }
-    </svg>
+    </AimingPicture>
     <ol class="sr-only" aria-label="The bottles, from left to right">
       for index, bottle in play.game.puzzle.bottles key index {
         <li>{bottle_words(bottle, play.game.lying)}</li>

@@ -1,11 +1,18 @@
 // What a player does, for the page's tests.
-import test_tabs { BrowserTab, becomes_true, css, role }
+import test_tabs { BrowserTab, becomes_true, css, open_tab }
 import ./aim { Aim }
 import ./dealer { Round, deal }
 import ./hoops { Hoop }
 
 // This falls in the near right corner, clear of every bottle in the first round.
 pub const wild_aim = Aim { direction: 80, arc: 72, strength: 15 }
+
+// A toss is worked out before it's shown, so a low frame rate only saves time.
+pub fn open_stall(address: Str = "/") -> BrowserTab {
+  tab = open_tab(address)
+  tab.set_frame_rate(10)
+  tab
+}
 
 pub fn message(tab: BrowserTab) -> Text { tab.texts(css(".message")).join("") }
 

@@ -1,7 +1,7 @@
 // The stall as the player sees it, from the counter.
 import ./aim { hand }
+import ./aiming { AimingPicture }
 import ./bottle_art { StandingBottle }
-import ./camera { Camera }
 import ./flight { Pose }
 import ./hoop_art { ArcDots, ChalkRing, HoopShadow, HoopSlice, LyingHoops }
 import ./play { Airborne }
@@ -18,7 +18,7 @@ live raised: Airborne? = if play.can_toss {
 }
 
 pub view Stall() {
-  <svg id="stall" viewBox={Camera.front.view_box()} role="img" aria-label="The stall">
+  <AimingPicture camera={:front} id="stall" aria-label="The stall">
     <Booth/>
     <Regions camera={:front} game={play.game}/>
     <LyingHoops camera={:front} lying={play.game.lying}/>
@@ -29,8 +29,9 @@ pub view Stall() {
     <Counter/>
     <BottlesAndHoop/>
     if play.can_toss { <ArcDots hoop={play.chosen} aim={play.aim}/> }
+    if play.can_toss { <Grip/> }
     <Awning/>
-  </svg>
+  </AimingPicture>
 }
 
 // These are drawn from the back to the front, with a slice of the raised hoop behind each bottle.
@@ -51,4 +52,12 @@ view BottlesAndHoop() {
       <StandingBottle bottle={bottle} verdict={bottle.verdict(play.game.lying)}/>
     }
   }
+}
+
+// The hoop in the hand is a second Toss button, so that a pointer needn't leave the picture.
+view Grip() {
+  <g class="grip" on.pointerdown={event.stop_propagation()} on.click={play.toss()}>
+    <path d="M -275 1110 A 275 235 0 0 1 275 1110 Z"/>
+    <text y="1068">"Press to toss"</text>
+  </g>
 }

@@ -5,7 +5,8 @@ import ./game { Game, Slips }
 import ./hoops { Arrangement, Hoop, Label }
 import ./puzzle { Bottle }
 
-pub const opening = "Land each hoop around every bottle that wears its dot, and around no others."
+pub const opening =
+  "Land each hoop around every bottle that wears its dot, and no others. Drag on the floor to aim."
 
 // Such as "red and blue", or "no hoop".
 pub fn label_words(label: Label) -> Text {

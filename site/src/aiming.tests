@@ -1,0 +1,46 @@
+import test_tabs { css, open_blank_tab, open_tab }
+import ./player { readings }
+
+with test_tabs
+
+// The floor at (450, 549) is 900 mm from the hand and 30° to the right, which is a strength of 60.
+test "a drag on either picture aims at the floor under the pointer" {
+  tab = open_tab("/")
+  tab.point_at(css("#stall"), -200.0, 700.0)
+  expect readings(tab) == ["straight", "65°", "45%"]
+  tab.pointer_down()
+  tab.point_at(css("#stall"), 387.4, 605.8)
+  tab.pointer_up()
+  tab.point_at(css("#stall"), -200.0, 700.0)
+  expect readings(tab) == ["30° right", "65°", "60%"]
+  expect tab.texts(css(".tally dd"))[1] == "0"
+
+  tab.point_at(css("#plan"), -450.0, 571.0)
+  tab.pointer_down()
+  expect readings(tab) == ["30° left", "65°", "60%"]
+}
+
+test "a touch that's canceled leaves the aim as it was" {
+  tab = open_blank_tab()
+  tab.add_touch_screen()
+  tab.visit("/")
+  tab.finger_down(css("#stall"), -300.0, 800.0)
+  expect readings(tab)[0].ends_with("left")
+  tab.cancel_touch()
+  expect readings(tab) == ["straight", "65°", "45%"]
+}
+
+test "a drag doesn't carry over to another hoop" {
+  tab = open_tab("/")
+  tab.point_at(css("#stall"), -300.0, 800.0)
+  tab.pointer_down()
+  tab.press("3")
+  tab.point_at(css("#stall"), -250.0, 700.0)
+  expect tab.is_visible("Toss blue") and readings(tab) == ["straight", "65°", "45%"]
+}
+
+test "pressing the hoop in the hand tosses it, and doesn't change its aim" {
+  tab = open_tab("/")
+  tab.click(css(".grip"))
+  expect tab.is_visible("Red is in the air…") and readings(tab) == ["straight", "65°", "45%"]
+}

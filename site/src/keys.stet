@@ -1,0 +1,41 @@
+// Playing from the keyboard.
+import widgets/shortcuts { Command }
+import ./hoops { Hoop }
+import ./play
+
+pub type Move = choose(Hoop) | turn(Int) | lift(Int) | push(Int) | toss
+
+pub const commands: List<Command<Move>> = [
+  Command { id: :choose(:red), label: "Red hoop", keys: "1" },
+  Command { id: :choose(:yellow), label: "Yellow hoop", keys: "2" },
+  Command { id: :choose(:blue), label: "Blue hoop", keys: "3" },
+  Command { id: :toss, label: "Toss", keys: "space" },
+  Command { id: :turn(-1), label: "Aim left", keys: "left" },
+  Command { id: :turn(1), label: "Aim right", keys: "right" },
+  Command { id: :push(1), label: "Stronger", keys: "up" },
+  Command { id: :push(-1), label: "Weaker", keys: "down" },
+  Command { id: :lift(1), label: "Higher arc", keys: "w" },
+  Command { id: :lift(-1), label: "Lower arc", keys: "s" },
+]
+
+var listener = shortcuts.Listener()
+
+pub fn press(event: KeyEvent) {
+  if is_for_focused_control(event.key) { return }
+  move = @listener.press(event, commands) else return
+  match move {
+    :choose(hoop) => play.choose(hoop)
+    :turn(direction) => play.set_aim(play.aim.nudged(direction: direction))
+    :lift(arc) => play.set_aim(play.aim.nudged(arc: arc))
+    :push(strength) => play.set_aim(play.aim.nudged(strength: strength))
+    :toss => if not event.repeat { play.toss() }
+  }
+}
+
+// A button keeps Space, and a slider keeps the arrows.
+fn is_for_focused_control(key: Str) -> Bool {
+  if key == " " { return has_match("button:focus") }
+  key.starts_with("Arrow") and has_match("input:focus")
+}
+
+fn has_match(selector: Str) -> Bool { not Window.find(selector, "id").is_empty() }

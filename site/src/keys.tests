@@ -1,0 +1,37 @@
+import test_tabs
+import ./player { message, open_stall, readings, wait_for_landing }
+
+with test_tabs
+
+test "the keys pick a hoop, aim it and toss it" {
+  tab = open_stall()
+  for key in ["2", "left", "left", "left", "right", "up", "up", "down", "s", "s", "s", "w"] {
+    tab.press(key)
+  }
+
+  expect readings(tab) == ["1° left", "63°", "46%"]
+  tab.press("space")
+  expect message(tab) == "Yellow is in the air…"
+}
+
+test "a setting stops at its limit" {
+  tab = open_stall()
+  for _ in 0..15 { tab.press("w") }
+  expect readings(tab)[1] == "75°"
+}
+
+test "Space held down tosses once" {
+  tab = open_stall()
+  tab.key_down("space")
+  wait_for_landing(tab)
+  tab.key_repeat("space")
+  expect not message(tab).ends_with("in the air…")
+}
+
+test "a button keeps Space, and a slider keeps the arrows" {
+  tab = open_stall()
+  tab.press_in("Blue hoop", "space")
+  expect tab.is_visible("Toss blue") and message(tab).starts_with("Land each hoop")
+  tab.press_in("Arc", "left")
+  expect readings(tab) == ["straight", "64°", "45%"]
+}
