@@ -11,8 +11,9 @@ main {
   background: none;
 }
 
-header { grid-area: header }
-h1 { font-size: 1.6rem; color: var(--cream) }
+header { grid-area: header; display: flex; flex-wrap: wrap; align-items: center; gap: 6px 12px }
+
+h1 { flex: 1; white-space: nowrap; font-size: 1.6rem; color: var(--cream) }
 
 .stage {
   grid-area: stage;
@@ -22,7 +23,7 @@ h1 { font-size: 1.6rem; color: var(--cream) }
   box-shadow: 0 0 0 3px var(--gold), 0 20px 60px #0009;
 }
 
-.message { grid-area: message; min-height: 3em; font-size: 1.02rem; text-align: center }
+.message { grid-area: message; color: var(--cream); min-height: 3em; font-size: 1.02rem; text-align: center }
 
 aside {
   grid-area: side;
@@ -34,6 +35,10 @@ aside {
   border: 1px solid var(--edge);
   border-radius: 16px;
 }
+
+.extras { display: flex; gap: 8px }
+.extras button { flex: 1; padding-inline: 4px; color: var(--cream); background: none; border-color: var(--edge) }
+.extras button:hover { background: #ffffff12 }
 
 @media (max-width: 860px) {
   main { grid-template: "header" "stage" "message" "side" / minmax(0, 640px); gap: 10px; padding: 10px }

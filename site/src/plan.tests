@@ -5,11 +5,9 @@
 import test_tabs { BrowserTab, css, wait }
 import ./dealer { deal }
 import ./hoops { Hoop }
-import ./player { message, open_stall, toss, toss_well }
+import ./player { message, open_stall, tally, toss, toss_well }
 
 with test_tabs
-
-fn tally(tab: BrowserTab) -> List<Text> { tab.texts(css(".tally dd")) }
 
 // How many bottles have a tick and how many a cross, on which both pictures have to agree.
 fn marks(tab: BrowserTab) -> (Int, Int) {

@@ -1,6 +1,7 @@
 // The round that's being played, and the hoop that's in the air.
+import router
 import ./aim { Aim }
-import ./dealer { deal }
+import ./dealer { Round, deal }
 import ./flight { Flight, Pose, fly }
 import ./game { Game }
 import ./hoops { Hoop }
@@ -8,11 +9,12 @@ import ./words
 
 pub data Airborne { hoop: Hoop, pose: Pose }
 
-pub var dealt = deal(1)
+pub var round: Round = round_in_address() else 1
+pub var dealt = deal(@round)
 pub var game = Game(@dealt.puzzle)
 pub var chosen = Hoop.red
 pub var airborne: Airborne? = none
-pub var message: Text = words.opening
+pub var message: Text = words.opening(@dealt.breeze)
 
 // Each hoop remembers its aim, so that a near miss can be corrected.
 var aims = List.filled(3, Aim {})
@@ -20,6 +22,30 @@ var aims = List.filled(3, Aim {})
 pub live aim = @aims[Int(@chosen)]
 pub live is_won = @game.is_won()
 pub live can_toss = @airborne is none and not @is_won
+
+fn round_in_address() -> Round? { Round.of(try (try router.query("round")).to_int()) }
+
+pub fn open_round(number: Round) {
+  @round = number
+  @dealt = deal(number)
+  @aims = List.filled(3, Aim {})
+  start_over()
+}
+
+// The aims are kept, so that what was learned from one go isn't lost to the next.
+pub fn start_over() {
+  toss.stop()
+  @airborne = none
+  @game = Game(@dealt.puzzle)
+  @chosen = :red
+  @message = words.opening(@dealt.breeze)
+}
+
+task keep_round_in_address {
+  restart on @round
+
+  router.replace("?round={@round}")
+}
 
 pub fn choose(hoop: Hoop) { @chosen = hoop }
 

@@ -38,3 +38,9 @@ pub fn toss(tab: BrowserTab, hoop: Hoop, aim: Aim) {
 pub fn toss_well(tab: BrowserTab, hoop: Hoop, round: Round = 1) {
   toss(tab, hoop, deal(round).aims[Int(hoop)])
 }
+
+pub fn tally(tab: BrowserTab) -> List<Text> { tab.texts(css(".tally dd")) }
+
+pub fn win(tab: BrowserTab, round: Round = 1) {
+  for hoop in Hoop.all { toss_well(tab, hoop, round: round) }
+}

@@ -7,6 +7,7 @@ import ./hoop_art { ArcDots, ChalkRing, HoopShadow, HoopSlice, LyingHoops }
 import ./play { Airborne }
 import ./regions { Regions }
 import ./scenery { Awning, Booth, Counter }
+import ./windsock { Windsock }
 
 const far_away = 10_000.0
 
@@ -27,6 +28,7 @@ pub view Stall() {
     }
     if play.airborne is some(airborne) { <HoopShadow camera={:front} pose={airborne.pose}/> }
     <Counter/>
+    <Windsock breeze={play.dealt.breeze}/>
     <BottlesAndHoop/>
     if play.can_toss { <ArcDots hoop={play.chosen} aim={play.aim}/> }
     if play.can_toss { <Grip/> }

@@ -1,12 +1,26 @@
 // The sentences that the page says about a game.
 import ./aim { Aim }
-import ./flight { Flight }
+import ./flight { Breeze, Flight }
 import ./game { Game, Slips }
 import ./hoops { Arrangement, Hoop, Label }
 import ./puzzle { Bottle }
 
-pub const opening =
-  "Land each hoop around every bottle that wears its dot, and no others. Drag on the floor to aim."
+pub fn opening(breeze: Breeze) -> Text {
+  if breeze == 0 {
+    return "Land each hoop around every bottle that wears its dot, and no others. Drag on the floor to aim."
+  }
+
+  "The chalk ring doesn't allow for the breeze, so aim a little to the {side_word(-breeze)}."
+}
+
+pub fn breeze_words(breeze: Breeze) -> Text {
+  if breeze == 0 { return "No breeze" }
+  "{["Light", "Fresh", "Strong"][breeze.abs() - 1]} breeze to the {side_word(breeze)}"
+}
+
+fn side_word(toward: Int) -> Str {
+  if toward < 0 { "left" } else { "right" }
+}
 
 // Such as "red and blue", or "no hoop".
 pub fn label_words(label: Label) -> Text {
@@ -50,5 +64,5 @@ fn slip_words(slips: Slips) -> Text {
 
 pub fn direction_words(aim: Aim) -> Text {
   if aim.direction == 0 { return "straight" }
-  "{aim.degrees().abs()}° {if aim.direction < 0 { "left" } else { "right" }}"
+  "{aim.degrees().abs()}° {side_word(aim.direction)}"
 }

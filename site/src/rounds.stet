@@ -1,0 +1,43 @@
+// The row of rounds to choose from, nine at a time.
+import icons { Icon }
+import ./dealer { Round, last_round }
+import ./play
+
+const row_size = 9
+
+pub view RoundPicker() {
+  live first = (play.round - 1) / row_size * row_size + 1
+
+  fn go_to(number: Int) {
+    if Round.of(number) is some(round) and round != play.round { play.open_round(round) }
+  }
+
+  <nav aria-label="Rounds">
+    <button
+      class="turn"
+      aria-label="Earlier rounds"
+      disabled={@first == 1}
+      on.click={go_to(@first - 1)}
+    >
+      <Icon name={icons.chevron_left}/>
+    </button>
+    for round in @first..@first + row_size {
+      <button
+        class="round"
+        aria-label="Round {round}"
+        aria-current={round == play.round}
+        on.click={go_to(round)}
+      >
+        "{round}"
+      </button>
+    }
+    <button
+      class="turn"
+      aria-label="Later rounds"
+      disabled={@first + row_size > last_round}
+      on.click={go_to(@first + row_size)}
+    >
+      <Icon name={icons.chevron_right}/>
+    </button>
+  </nav>
+}

@@ -1,0 +1,69 @@
+import test_tabs { BrowserTab, css, wait }
+import ./player { message, open_stall, readings, tally, toss, wild_aim, win }
+
+with test_tabs
+
+fn current_round(tab: BrowserTab) -> List<Text> { tab.texts(css("[aria-current=true]")) }
+
+test "a round that's won takes no more tosses, and leads to the next" {
+  tab = open_stall()
+  expect not tab.is_visible("All nine!")
+  win(tab)
+  expect tab.is_visible("All nine!") and tab.is_focused("Next round")
+  tab.press_in("Arc", "space")
+  expect tally(tab) == ["9 of 9", "3"]
+  tab.click("Next round")
+  expect current_round(tab) == ["2"] and tab.address().ends_with("?round=2")
+  expect tally(tab)[1] == "0" and tab.count(css(".lying")) == 0
+  expect readings(tab) == ["straight", "65°", "45%"]
+}
+
+test "an address opens its round, whose breeze is told and can be beaten" {
+  tab = open_stall("/?round=8")
+  is_rightward = dealer.deal(8).breeze > 0
+  (toward, against) = if is_rightward { ("right", "left") } else { ("left", "right") }
+  expect tab.texts(css(".forecast")) == ["Strong breeze to the {toward}"]
+  expect message(tab).ends_with("aim a little to the {against}.")
+  expect tab.count(css(".windsock [transform*='scale(1 1)']")) == (if is_rightward { 1 } else { 0 })
+  win(tab, round: 8)
+  expect tab.is_visible("All nine!")
+}
+
+test "an address with no such round opens the first" {
+  for asked in ["0", "1000", "-3", "nine", ""] {
+    expect current_round(open_stall("/?round={asked}")) == ["1"]
+  }
+}
+
+test "the row of rounds turns nine at a time, up to the last" {
+  tab = open_stall()
+  expect tab.is_disabled("Earlier rounds")
+  tab.click("Later rounds")
+  expect tab.texts(css(".round")) == ["10", "11", "12", "13", "14", "15", "16", "17", "18"]
+  tab.click("Earlier rounds")
+  expect current_round(tab) == ["9"]
+
+  last = open_stall("/?round=999")
+  win(last, round: 999)
+  expect last.is_disabled("Later rounds") and not last.is_visible("Next round")
+}
+
+test "a hoop in the air doesn't land in the next round, or after starting over" {
+  tab = open_stall()
+  for escape in ["Round 2", "Start over"] {
+    tab.click("Toss red")
+    wait(500ms)
+    tab.click(escape)
+    wait(8s)
+    expect tally(tab)[1] == "0" and tab.count(css(".lying")) == 0
+  }
+}
+
+test "choosing the round that's open doesn't clear it, and starting over keeps the aims" {
+  tab = open_stall()
+  toss(tab, :red, wild_aim)
+  tab.click("Round 1")
+  expect tally(tab)[1] == "1"
+  tab.click("Start over")
+  expect tally(tab)[1] == "0" and readings(tab) == ["40° right", "72°", "15%"]
+}
