@@ -16,14 +16,29 @@
   animation: come-down 0.6s cubic-bezier(0.3, 1.4, 0.5, 1);
 }
 
-h2 { font-size: 1.6rem; color: inherit }
-p { color: #54435f }
+.prize { flex: none; width: 72px; height: 72px }
+h2 { margin: 0; font: bold 1.6rem var(--font-heading); color: inherit }
+p { margin: 0; color: #54435f }
 button { flex: none; height: 44px; color: var(--cream); background: #116f70; font-weight: bold }
 
 @keyframes come-down { from { translate: 0 -130% } }
 
+.confetti { position: absolute; inset: 0; pointer-events: none }
+
+.confetti i {
+  position: absolute;
+  top: -20px;
+  width: 9px;
+  height: 15px;
+  background: var(--hoop);
+  animation: flutter-down ease-in;
+}
+
+@keyframes flutter-down { to { top: 100%; transform: rotate3d(1, 2, 1, 900deg) } }
+
 @media (max-width: 860px) {
   .finish { top: 5px; gap: 8px; padding: 4px 8px; border-width: 2px }
+  .prize { width: 42px; height: 42px }
   h2 { font-size: 1rem }
   p { font-size: 0.78rem; line-height: 1.15 }
   button { padding-inline: 8px }

@@ -91,3 +91,6 @@ pub fn Game.region_verdict(self, region: Label) -> Verdict? {
   if bottles.any(bottle => bottle.verdict(@lying) == :wrong) { return :wrong }
   if bottles.all(bottle => bottle.label == region) { :satisfied } else { :pending }
 }
+
+// The count that the player would finish on if every hoop that's still wrong went right next time.
+pub fn Game.best_finish(self) -> Int { @tosses + Hoop.all.count(hoop => not @is_placed_well(hoop)) }

@@ -1,15 +1,20 @@
 // The round that's being played, and the hoop that's in the air.
 import router
+import storage
 import ./aim { Aim }
 import ./dealer { Round, deal }
 import ./flight { Flight, Pose, fly }
 import ./game { Game }
 import ./hoops { Hoop }
+import ./prizes { Scores, prize_for }
 import ./words
 
 pub data Airborne { hoop: Hoop, pose: Pose }
 
-pub var round: Round = round_in_address() else 1
+live saved_scores = storage.slot("scores", Scores {})
+pub live scores = @saved_scores.value
+
+pub var round: Round = round_in_address() else Round.of(@scores.first_unwon()) else 1
 pub var dealt = deal(@round)
 pub var game = Game(@dealt.puzzle)
 pub var chosen = Hoop.red
@@ -22,6 +27,10 @@ var aims = List.filled(3, Aim {})
 pub live aim = @aims[Int(@chosen)]
 pub live is_won = @game.is_won()
 pub live can_toss = @airborne is none and not @is_won
+
+// A hoop in the air has been counted already, and may yet land well.
+pub live prize_within_reach =
+  prize_for(@game.best_finish() - (if @airborne is none { 0 } else { 1 }))
 
 fn round_in_address() -> Round? { Round.of(try (try router.query("round")).to_int()) }
 
@@ -64,10 +73,13 @@ fn throw(hoop: Hoop) {
   await play_back(hoop, flight)
   @game.land(hoop, flight.end())
   @message = words.toss_report(hoop, flight, @game)
+  if @game.is_won() { record_win(@round, @game.tosses) }
 
   // A player who has already picked up another hoop keeps it.
   if @chosen == hoop { @chosen = @game.hoop_after(hoop) }
 }
+
+fn record_win(won: Round, tosses: Int) { @saved_scores.change(it => it.record(won, tosses)) }
 
 fn play_back(hoop: Hoop, flight: Flight) {
   @airborne = Airborne { hoop, pose: flight.pose_at(0.0) }

@@ -17,6 +17,7 @@ button {
 button:hover { color: var(--cream); border-color: var(--faint) }
 button[aria-current=true] { color: var(--ink); background: var(--gold); border-color: var(--gold) }
 .turn, .turn:hover { background: none; border: 0 }
+.won { position: absolute; top: -12px; right: -7px; z-index: 1; width: 25px; height: 25px }
 
 @media (max-width: 860px) {
   nav { order: 1; flex-basis: 100%; gap: 3px }

@@ -2,6 +2,7 @@
 import icons { Icon }
 import ./dealer { Round, last_round }
 import ./play
+import ./prize_art { PrizeIcon }
 
 const row_size = 9
 
@@ -22,13 +23,17 @@ pub view RoundPicker() {
       <Icon name={icons.chevron_left}/>
     </button>
     for round in @first..@first + row_size {
+      prize = play.scores.prize(round)
       <button
         class="round"
-        aria-label="Round {round}"
+        aria-label={
+          if prize is some(won) { "Round {round}, {won.title} won" } else { "Round {round}" }
+        }
         aria-current={round == play.round}
         on.click={go_to(round)}
       >
         "{round}"
+        if prize is some(won) { <PrizeIcon class="won" prize={won}/> }
       </button>
     }
     <button

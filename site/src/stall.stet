@@ -5,6 +5,7 @@ import ./bottle_art { StandingBottle }
 import ./flight { Pose }
 import ./hoop_art { ArcDots, ChalkRing, HoopShadow, HoopSlice, LyingHoops }
 import ./play { Airborne }
+import ./prize_art { PrizeShelf }
 import ./regions { Regions }
 import ./scenery { Awning, Booth, Counter }
 import ./windsock { Windsock }
@@ -21,6 +22,7 @@ live raised: Airborne? = if play.can_toss {
 pub view Stall() {
   <AimingPicture camera={:front} id="stall" aria-label="The stall">
     <Booth/>
+    if not play.is_won { <PrizeShelf within_reach={play.prize_within_reach}/> }
     <Regions camera={:front} game={play.game}/>
     <LyingHoops camera={:front} lying={play.game.lying}/>
     if play.can_toss {

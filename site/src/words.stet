@@ -40,6 +40,10 @@ pub fn bottle_words(bottle: Bottle, lying: Arrangement) -> Text {
 
 pub fn toss_report(hoop: Hoop, flight: Flight, game: Game) -> Text {
   if game.lying.spot(hoop) is none { return "{hoop.title} found nowhere to lie, and is back." }
+  if game.is_won() {
+    return "{hoop.title} {flight_words(flight)}, and every bottle is satisfied!"
+  }
+
   "{hoop.title} {flight_words(flight)}. {slip_words(game.slips(hoop))}"
 }
 

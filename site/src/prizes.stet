@@ -1,0 +1,37 @@
+// What a win earns, and the best that the player has done in each round.
+import json { Json }
+
+pub table Prize | title: Str | terms: Str {
+  bear          | "bear"     | "3 tosses"
+  duck          | "duck"     | "4 to 6"
+  lollipop      | "lollipop" | "7 or more"
+}
+
+pub table prize_for(tosses: Int) -> Prize {
+  ..=3  => :bear
+  4..=6 => :duck
+  else  => :lollipop
+}
+
+// The fewest tosses for each round that has been won.
+pub data Scores { fewest: Map<Int, Int> = Map() }
+pub Scores is Json
+
+pub fn Scores.record(edit self, round: Int, tosses: Int) {
+  claim @fewest.get(round) == min(tosses, (old @fewest).get(round) else tosses)
+
+  // Playing again never costs a prize that has been won, in this round or in any other.
+  claim every won, before in old @fewest {
+    @fewest.get(won) is some(after) and Int(prize_for(after)) <= Int(prize_for(before))
+  }
+
+  @fewest[round] = min(tosses, @fewest.get(round) else tosses)
+}
+
+pub fn Scores.prize(self, round: Int) -> Prize? { prize_for(try @fewest.get(round)) }
+
+pub fn Scores.first_unwon(self) -> Int {
+  var round = 1
+  while @fewest.has(round) { round += 1 }
+  round
+}
