@@ -37,7 +37,8 @@ aside {
 }
 
 .extras { display: flex; gap: 8px }
-.extras button { flex: 1; padding-inline: 4px; color: var(--cream); background: none; border-color: var(--edge) }
+.extras button { flex: 1; padding-inline: 4px; color: var(--cream); background: none; border: 1px solid var(--edge) }
+.extras button[aria-disabled=true] { opacity: 0.45 }
 .extras button:hover { background: #ffffff12 }
 
 @media (max-width: 860px) {

@@ -1,5 +1,5 @@
 import ./controls { Controls }
-import ./finish { Finish }
+import ./finish { Finish, Shown }
 import ./keys
 import ./plan { Plan }
 import ./play
@@ -14,13 +14,17 @@ view Page() {
     </header>
     <div class="stage">
       <Stall/>
-      if play.is_won { <Finish/> }
+      if play.is_won and play.is_shown { <Shown/> } else if play.is_won { <Finish/> }
     </div>
     <p class="message" role="status">{play.message}</p>
     <aside>
       <Plan/>
       <Controls/>
       <div class="extras">
+        <button aria-disabled={not play.can_hint} on.click={play.hint()}>"Hint (+1 toss)"</button>
+        <button aria-disabled={play.show_answer.running} on.click={play.show_answer()}>
+          "Show me"
+        </button>
         <button on.click={play.start_over()}>"Start over"</button>
       </div>
     </aside>

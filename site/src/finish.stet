@@ -21,6 +21,16 @@ pub view Finish() {
   </section>
 }
 
+pub view Shown() {
+  <section class="finish" aria-label="Result">
+    <div class="words">
+      <h2>"Like that!"</h2>
+      <p>"There's no prize for watching."</p>
+    </div>
+    <button class="primary" autofocus on.click={play.start_over()}>"My turn"</button>
+  </section>
+}
+
 // The pieces are scattered by multiples that share no pattern, since a view can't be random.
 view Confetti() {
   <div class="confetti" aria-hidden="true">

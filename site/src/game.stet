@@ -7,6 +7,7 @@ pub type Game {
   pub readonly puzzle: Puzzle,
   pub readonly lying: Arrangement,
   pub readonly tosses: Int,
+  pub readonly hinted: Set<Hoop> = Set(),
 }
   // No hoop rests passing through a bottle, whatever its flight did.
   claim every hoop: Hoop {
@@ -38,6 +39,16 @@ pub fn Game.land(edit self, hoop: Hoop, spot: Spot) {
   }
 
   @lying.put(hoop, resting_spot(spot, @puzzle.spots()))
+}
+
+// A hint costs a toss, and is paid for only once.
+pub fn Game.buy_hint(edit self, hoop: Hoop) {
+  claim @hinted.has(hoop) and @lying == old @lying
+  claim @tosses == old @tosses + (if (old @hinted).has(hoop) { 0 } else { 1 })
+
+  if @hinted.has(hoop) { return }
+  @hinted.add(hoop)
+  @tosses += 1
 }
 
 pub fn Game.satisfied_count(self) -> Int {

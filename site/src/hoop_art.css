@@ -14,5 +14,6 @@
   stroke-linecap: round;
 }
 
+.hint { fill: var(--hoop); fill-opacity: 0.12; stroke: var(--hoop); stroke-opacity: 0.4; stroke-width: 34 }
 .chalk-center { fill: var(--hoop); stroke: var(--cream); stroke-width: 3 }
 .arc { fill: color-mix(in srgb, var(--hoop), white 55%); opacity: 0.6 }

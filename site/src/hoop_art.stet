@@ -3,6 +3,7 @@ import ./aim { Aim }
 import ./camera { Camera, ring_points }
 import ./flight { Pose }
 import ./floor { hoop_radius, tube_radius }
+import ./game { Game }
 import ./hoops { Arrangement, Hoop }
 import ./vector { Vector }
 
@@ -57,6 +58,15 @@ pub view ChalkRing(camera: Camera, hoop: Hoop, aim: Aim) {
     <path class="chalk-ring" d={camera.circle(aim.target(), radius)}/>
     <path class="chalk-center" d={camera.circle(aim.target(), 11.0)}/>
   </g>
+}
+
+// A hint stays on the floor until its hoop has been placed well.
+pub view Hints(camera: Camera, game: Game) {
+  for hoop in Hoop.all {
+    if not game.hinted.has(hoop) or game.is_placed_well(hoop) { continue }
+    center = Vector.at(game.puzzle.answer.spot(hoop) else continue)
+    <path class="hint hoop-{hoop.name}" d={camera.circle(center, radius)}/>
+  }
 }
 
 pub view ArcDots(hoop: Hoop, aim: Aim) {

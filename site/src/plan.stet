@@ -1,7 +1,7 @@
 // The stall from above, where it's easier to judge what a hoop will cover.
 import ./aiming { AimingPicture }
 import ./bottle_art { BottleTop }
-import ./hoop_art { ChalkRing, HoopShadow, LyingHoops }
+import ./hoop_art { ChalkRing, Hints, HoopShadow, LyingHoops }
 import ./play
 import ./puzzle { bottle_count }
 import ./regions { Regions }
@@ -17,6 +17,7 @@ pub view Plan() {
     <AimingPicture camera={:above} id="plan" aria-label="The stall from above">
       <Boards camera={:above}/>
       <Regions camera={:above} game={play.game}/>
+      <Hints camera={:above} game={play.game}/>
       <LyingHoops camera={:above} lying={play.game.lying}/>
       if play.can_toss {
         <ChalkRing camera={:above} hoop={play.chosen} aim={play.aim}/>

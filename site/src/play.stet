@@ -19,14 +19,18 @@ pub var dealt = deal(@round)
 pub var game = Game(@dealt.puzzle)
 pub var chosen = Hoop.red
 pub var airborne: Airborne? = none
+
+// The stallholder has taken over this go, so it can't win a prize, and the sliders show their aim.
+pub var is_shown = false
 pub var message: Text = words.opening(@dealt.breeze)
 
 // Each hoop remembers its aim, so that a near miss can be corrected.
 var aims = List.filled(3, Aim {})
 
-pub live aim = @aims[Int(@chosen)]
+pub live aim = if @is_shown { @dealt.aims[Int(@chosen)] } else { @aims[Int(@chosen)] }
 pub live is_won = @game.is_won()
-pub live can_toss = @airborne is none and not @is_won
+pub live can_toss = @airborne is none and not @is_won and not @is_shown
+pub live can_hint = @can_toss and not @game.hinted.has(@chosen)
 
 // A hoop in the air has been counted already, and may yet land well.
 pub live prize_within_reach =
@@ -43,7 +47,13 @@ pub fn open_round(number: Round) {
 
 // The aims are kept, so that what was learned from one go isn't lost to the next.
 pub fn start_over() {
+  show_answer.stop()
+  clear_floor()
+}
+
+fn clear_floor() {
   toss.stop()
+  @is_shown = false
   @airborne = none
   @game = Game(@dealt.puzzle)
   @chosen = :red
@@ -58,25 +68,48 @@ task keep_round_in_address {
 
 pub fn choose(hoop: Hoop) { @chosen = hoop }
 
-pub fn set_aim(new_aim: Aim) { @aims[Int(@chosen)] = new_aim }
+pub fn set_aim(new_aim: Aim) {
+  if not @is_shown { @aims[Int(@chosen)] = new_aim }
+}
 
 pub action toss() {
   skip if running
 
-  if @can_toss { await throw(@chosen) }
+  if not @can_toss { return }
+  hoop = @chosen
+  await throw(hoop, @aim)
+  if @game.is_won() { record_win(@round, @game.tosses) }
+
+  // A player who has already picked up another hoop keeps it.
+  if @chosen == hoop { @chosen = @game.hoop_after(hoop) }
 }
 
-fn throw(hoop: Hoop) {
-  flight = fly(@aims[Int(hoop)], @dealt.breeze, @game.puzzle.spots())
+pub fn hint() {
+  if not @can_hint { return }
+  @game.buy_hint(@chosen)
+  @message = "The band shows where the stallholder's {@chosen.name} hoop lay. That cost a toss."
+}
+
+// Plays the three tosses that the labels were dealt from.
+pub action show_answer() {
+  skip if running
+
+  clear_floor()
+  @is_shown = true
+  for hoop in Hoop.all {
+    @chosen = hoop
+    await throw(hoop, @dealt.aims[Int(hoop)])
+    await sleep(400ms)
+  }
+}
+
+fn throw(hoop: Hoop, thrown: Aim) {
+  flight = fly(thrown, @dealt.breeze, @game.puzzle.spots())
   @game.launch(hoop)
   @message = "{hoop.title} is in the air…"
   await play_back(hoop, flight)
   @game.land(hoop, flight.end())
   @message = words.toss_report(hoop, flight, @game)
-  if @game.is_won() { record_win(@round, @game.tosses) }
-
-  // A player who has already picked up another hoop keeps it.
-  if @chosen == hoop { @chosen = @game.hoop_after(hoop) }
 }
 
 fn record_win(won: Round, tosses: Int) { @saved_scores.change(it => it.record(won, tosses)) }

@@ -3,7 +3,7 @@ import ./aim { hand }
 import ./aiming { AimingPicture }
 import ./bottle_art { StandingBottle }
 import ./flight { Pose }
-import ./hoop_art { ArcDots, ChalkRing, HoopShadow, HoopSlice, LyingHoops }
+import ./hoop_art { ArcDots, ChalkRing, Hints, HoopShadow, HoopSlice, LyingHoops }
 import ./play { Airborne }
 import ./prize_art { PrizeShelf }
 import ./regions { Regions }
@@ -24,6 +24,7 @@ pub view Stall() {
     <Booth/>
     if not play.is_won { <PrizeShelf within_reach={play.prize_within_reach}/> }
     <Regions camera={:front} game={play.game}/>
+    <Hints camera={:front} game={play.game}/>
     <LyingHoops camera={:front} lying={play.game.lying}/>
     if play.can_toss {
       <ChalkRing camera={:front} hoop={play.chosen} aim={play.aim}/>
@@ -60,7 +61,12 @@ view BottlesAndHoop() {
 
 // The hoop in the hand is a second Toss button, so that a pointer needn't leave the picture.
 view Grip() {
-  <g class="grip" on.pointerdown={event.stop_propagation()} on.click={play.toss()}>
+  <g
+    class="grip"
+    role="presentation"
+    on.pointerdown={event.stop_propagation()}
+    on.click={play.toss()}
+  >
     <path d="M -275 1110 A 275 235 0 0 1 275 1110 Z"/>
     <text y="1068">"Press to toss"</text>
   </g>

@@ -1,0 +1,56 @@
+import test_tabs { becomes_true, css, wait }
+import ./player { open_stall, readings, tally, toss, toss_well, wild_aim, win }
+
+with test_tabs
+
+test "a hint marks the chosen hoop's place, and costs one toss however often it's asked for" {
+  tab = open_stall()
+  tab.click("Blue hoop")
+  tab.click("Hint (+1 toss)")
+  expect tally(tab)[1] == "1" and tab.is_disabled("Hint (+1 toss)")
+  tab.press_in("Hint (+1 toss)", "enter")
+  expect tally(tab)[1] == "1" and tab.count(css("#stall .hint")) == 1
+
+  // Blue lay at (-126, 485), and the outline begins one radius to the right of that.
+  expect (tab.attribute(css("#plan .hint.hoop-blue"), "d") else "").starts_with("M 114.0 635.0 ")
+  toss_well(tab, :blue)
+  expect tab.count(css(".hint")) == 0
+  toss_well(tab, :red)
+  toss_well(tab, :yellow)
+  expect tab.is_visible("4 tosses win the duck.")
+}
+
+test "the stallholder wins the round, but not a prize, and gives the player's aim back" {
+  tab = open_stall()
+  toss(tab, :red, wild_aim)
+  tab.click("Show me")
+  expect readings(tab) == ["12° right", "68°", "59%"]
+  expect becomes_true(20s, () => tab.is_visible("Like that!"))
+  expect tally(tab) == ["9 of 9", "3"] and tab.count(css("nav .won")) == 0
+  tab.click("My turn")
+  expect readings(tab) == ["40° right", "72°", "15%"]
+  win(tab)
+  expect tab.count(css("nav .won")) == 1
+}
+
+test "the player can't join in while the stallholder is tossing" {
+  tab = open_stall()
+  tab.click("Toss red")
+  wait(300ms)
+  tab.click("Show me")
+  for _ in 0..40 {
+    for key in ["3", "w", "space"] { tab.press_in("Arc", key) }
+    wait(250ms)
+  }
+
+  expect tab.is_visible("Like that!") and tally(tab) == ["9 of 9", "3"]
+}
+
+test "leaving the round stops the stallholder" {
+  tab = open_stall()
+  tab.click("Show me")
+  wait(1s)
+  tab.click("Round 3")
+  wait(10s)
+  expect tally(tab)[1] == "0" and tab.count(css(".lying")) == 0 and tab.is_enabled("Toss red")
+}
