@@ -15,6 +15,9 @@ header { grid-area: header; display: flex; flex-wrap: wrap; align-items: center;
 
 h1 { flex: 1; white-space: nowrap; font-size: 1.6rem; color: var(--cream) }
 
+.tool { width: 38px; height: 38px; padding: 0; color: var(--cream); background: none; border: 1px solid var(--edge); border-radius: 50% }
+.tool:hover { background: #ffffff12 }
+
 .stage {
   grid-area: stage;
   position: relative;

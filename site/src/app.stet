@@ -1,9 +1,11 @@
+import icons { Icon }
 import ./controls { Controls }
 import ./finish { Finish, Shown }
 import ./keys
 import ./plan { Plan }
 import ./play
 import ./rounds { RoundPicker }
+import ./sound
 import ./stall { Stall }
 
 view Page() {
@@ -11,6 +13,14 @@ view Page() {
     <header>
       <h1>"Three Rings, Nine Bottles"</h1>
       <RoundPicker/>
+      <button
+        class="tool"
+        aria-label="Sound"
+        aria-pressed={not sound.is_muted}
+        on.click={sound.toggle_mute()}
+      >
+        <Icon name={if sound.is_muted { icons.volume_x } else { icons.volume_2 }}/>
+      </button>
     </header>
     <div class="stage">
       <Stall/>

@@ -13,7 +13,7 @@
   border: 3px solid var(--gold);
   border-radius: 16px;
   box-shadow: 0 12px 30px #000a;
-  animation: come-down 0.6s cubic-bezier(0.3, 1.4, 0.5, 1);
+  animation: appear 0.45s cubic-bezier(0.3, 1.4, 0.5, 1);
 }
 
 .prize { flex: none; width: 72px; height: 72px }
@@ -21,7 +21,7 @@ h2 { margin: 0; font: bold 1.6rem var(--font-heading); color: inherit }
 p { margin: 0; color: #54435f }
 button { flex: none; height: 44px; color: var(--cream); background: #116f70; font-weight: bold }
 
-@keyframes come-down { from { translate: 0 -130% } }
+@keyframes appear { from { scale: 0.8; opacity: 0.2 } }
 
 .confetti { position: absolute; inset: 0; pointer-events: none }
 

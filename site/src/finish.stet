@@ -1,4 +1,4 @@
-// The card that comes down over the awning when a round is won. It leaves the hoops in view.
+// The card that appears over the awning when a round is won. It leaves the hoops in view.
 import ./dealer { Round }
 import ./hoops { Hoop }
 import ./play

@@ -40,6 +40,10 @@ pub fn Flight.pose_at(self, seconds: F64) -> Pose {
 // Where the hoop stopped. The game has the last word on whether it may lie there.
 pub fn Flight.end(self) -> Spot { @pose_at(@seconds()).center.nearest_spot() }
 
+pub fn Flight.loudest_knock(self, from: F64, to: F64) -> Knock? {
+  @knocks.filter(knock => from <= knock.seconds < to).max_by(knock => knock.speed)
+}
+
 // How far the hoop went on after it first hit something.
 pub fn Flight.skid(self) -> F64 {
   first = @knocks.first() else return 0.0

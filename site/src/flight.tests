@@ -11,6 +11,13 @@ test "a high toss bounces, and stays at its target" {
   expect flight.knocks.size >= 2 and flight.knocks.all(knock => knock.surface == :ground)
 }
 
+test "a knock is heard in the frame that it happens in, and only then" {
+  flight = fly(lob, 0, [])
+  first = flight.knocks[0]
+  expect flight.loudest_knock(0.0, first.seconds) is none
+  expect flight.loudest_knock(first.seconds, 9.0) == first
+}
+
 test "the lower the arc, the further it skids" {
   ends = [65, 55, 45, 30].map(arc => fly(Aim { ..lob, arc }, 0, []).end().y)
   expect 480 < ends[0] < ends[1] < ends[2] < ends[3] and ends[3] > 800

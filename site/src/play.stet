@@ -7,6 +7,7 @@ import ./flight { Flight, Pose, fly }
 import ./game { Game }
 import ./hoops { Hoop }
 import ./prizes { Scores, prize_for }
+import ./sound
 import ./words
 
 pub data Airborne { hoop: Hoop, pose: Pose }
@@ -105,11 +106,13 @@ pub action show_answer() {
 
 fn throw(hoop: Hoop, thrown: Aim) {
   flight = fly(thrown, @dealt.breeze, @game.puzzle.spots())
+  sound.wake()
   @game.launch(hoop)
   @message = "{hoop.title} is in the air…"
   await play_back(hoop, flight)
   @game.land(hoop, flight.end())
   @message = words.toss_report(hoop, flight, @game)
+  if @game.is_won() { sound.fanfare() } else if @game.is_placed_well(hoop) { sound.chime() }
 }
 
 fn record_win(won: Round, tosses: Int) { @saved_scores.change(it => it.record(won, tosses)) }
@@ -122,7 +125,9 @@ fn play_back(hoop: Hoop, flight: Flight) {
     now = await Window.next_frame()
 
     // A hidden tab gets no frames, so a long gap counts as a short one.
-    seconds += min(now - last_frame, 100.0) / 1000.0
+    later = seconds + min(now - last_frame, 100.0) / 1000.0
+    if flight.loudest_knock(seconds, later) is some(knock) { sound.knock(knock) }
+    seconds = later
     last_frame = now
     @airborne = Airborne { hoop, pose: flight.pose_at(seconds) }
   }

@@ -7,10 +7,12 @@ import ./hoops { Hoop }
 // This falls in the near right corner, clear of every bottle in the first round.
 pub const wild_aim = Aim { direction: 80, arc: 72, strength: 15 }
 
-// A toss is worked out before it's shown, so a low frame rate only saves time.
+// A toss is worked out before it's shown, so a low frame rate only saves time. Sound is off,
+// since it would move every test from the simulated browser to Chromium.
 pub fn open_stall(address: Str = "/") -> BrowserTab {
   tab = open_tab(address)
   tab.set_frame_rate(10)
+  tab.store(:local, "muted", "true")
   tab
 }
 
