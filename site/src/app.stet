@@ -1,6 +1,7 @@
 import icons { Icon }
 import ./controls { Controls }
 import ./finish { Finish, Shown }
+import ./help { Help }
 import ./keys
 import ./plan { Plan }
 import ./play
@@ -10,18 +11,7 @@ import ./stall { Stall }
 
 view Page() {
   <main class="dark" on.keydown={keys.press(event)}>
-    <header>
-      <h1>"Three Rings, Nine Bottles"</h1>
-      <RoundPicker/>
-      <button
-        class="tool"
-        aria-label="Sound"
-        aria-pressed={not sound.is_muted}
-        on.click={sound.toggle_mute()}
-      >
-        <Icon name={if sound.is_muted { icons.volume_x } else { icons.volume_2 }}/>
-      </button>
-    </header>
+    <Header/>
     <div class="stage">
       <Stall/>
       if play.is_won and play.is_shown { <Shown/> } else if play.is_won { <Finish/> }
@@ -30,13 +20,36 @@ view Page() {
     <aside>
       <Plan/>
       <Controls/>
-      <div class="extras">
-        <button aria-disabled={not play.can_hint} on.click={play.hint()}>"Hint (+1 toss)"</button>
-        <button aria-disabled={play.show_answer.running} on.click={play.show_answer()}>
-          "Show me"
-        </button>
-        <button on.click={play.start_over()}>"Start over"</button>
-      </div>
+      <Extras/>
     </aside>
   </main>
+}
+
+view Header() {
+  var shows_help = false
+
+  <header>
+    <h1>"Three Rings, Nine Bottles"</h1>
+    <RoundPicker/>
+    <button
+      class="tool"
+      aria-label="Sound"
+      aria-pressed={not sound.is_muted}
+      on.click={sound.toggle_mute()}
+    >
+      <Icon name={if sound.is_muted { icons.volume_x } else { icons.volume_2 }}/>
+    </button>
+    <button class="tool" aria-label="How to play" on.click={@shows_help = true}>"?"</button>
+  </header>
+  if @shows_help { <Help on.close={@shows_help = false}/> }
+}
+
+view Extras() {
+  <div class="extras">
+    <button aria-disabled={not play.can_hint} on.click={play.hint()}>"Hint (+1 toss)"</button>
+    <button aria-disabled={play.show_answer.running} on.click={play.show_answer()}>
+      "Show me"
+    </button>
+    <button on.click={play.start_over()}>"Start over"</button>
+  </div>
 }

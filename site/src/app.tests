@@ -62,3 +62,14 @@ test "the next hoop can be picked and aimed while one is in the air" {
   expect message(tab).starts_with("Red") and message(tab).ends_with("the right bottles.")
   expect tab.is_visible("Toss blue") and readings(tab) == ["40° right", "72°", "15%"]
 }
+
+test "the keys do nothing behind the rules, and work again once they're closed" {
+  tab = open_stall()
+  tab.click("How to play")
+  expect tab.is_visible("Outside all three") and tab.is_visible("Higher arc")
+  tab.press("3")
+  tab.press("escape")
+  expect not tab.is_visible("Outside all three") and tab.is_visible("Toss red")
+  tab.press("3")
+  expect tab.is_visible("Toss blue")
+}

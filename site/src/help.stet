@@ -1,0 +1,44 @@
+// The rules, and the keys.
+import widgets/dialog
+import widgets/shortcuts
+import ./bottle_art { Dots }
+import ./hoops { Label }
+import ./keys
+
+pub view Help(on.close) {
+  <dialog.Dialog class="help" aria-label="How to play" on.close={on.close()}>
+    <header>
+      <h2>"How to play"</h2>
+      <button class="primary" on.click={on.close()}>"Got it"</button>
+    </header>
+    <p>"Land the three hoops so that every bottle is inside just the hoops on its label."</p>
+    <div class="examples">
+      <Example label={Label { red: true }}>"In red, and no other"</Example>
+      <Example label={Label { yellow: true, blue: true }}>"Where yellow and blue overlap"</Example>
+      <Example label={Label {}}>"Outside all three"</Example>
+    </div>
+    <ul>
+      <li>
+        "Drag on the floor, or use the sliders. The dashed ring is where the hoop would come down in still air."
+      </li>
+      <li>
+        "A low arc skids, and clips necks. A high one drops straight, but the breeze carries it further."
+      </li>
+      <li>
+        "A bright region's bottles are all satisfied. A striped one holds a bottle that's wrong."
+      </li>
+      <li>"Toss any hoop again, as often as you like. The same toss always lands the same way."</li>
+    </ul>
+    <shortcuts.Sheet class="keys" commands={keys.commands}/>
+  </dialog.Dialog>
+}
+
+view Example(label: Label, children: view()) {
+  <figure>
+    <svg viewBox="-46 -48 92 92" aria-hidden="true">
+      <circle cy="-2" r="43"/>
+      <Dots label={label}/>
+    </svg>
+    <figcaption>children()</figcaption>
+  </figure>
+}
