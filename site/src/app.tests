@@ -73,3 +73,18 @@ test "the keys do nothing behind the rules, and work again once they're closed" 
   tab.press("3")
   expect tab.is_visible("Toss blue")
 }
+
+test "the page fits a phone, a tablet and a laptop, with the toss button in view" {
+  tab = open_stall("/?round=999")
+  for (width, height) in [(320, 720), (390, 800), (768, 1024), (900, 700), (1280, 720)] {
+    tab.resize(width, height)
+    expect not tab.overflows_horizontally(css("html"))
+    button = tab.bounding_box(css("#toss"))
+    expect button.y + button.height <= F64(height)
+  }
+}
+
+test "random play breaks nothing" {
+  set_time_limit(120s)
+  open_stall().run_random_steps(60)
+}

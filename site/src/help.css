@@ -9,7 +9,7 @@ figure svg { width: 60px }
 figure circle { fill: #14111c; stroke: #d9dde6; stroke-width: 4 }
 figcaption { color: var(--faint); font-size: 0.85rem }
 
-ul { display: grid; gap: 4px; margin: 0; padding-inline-start: 1.2em }
+ul { display: grid; gap: 4px; margin: 0 0 12px; padding-inline-start: 1.2em }
 .keys { display: block; columns: 2; column-gap: 32px }
 
 @media (hover: none) and (pointer: coarse) {

@@ -24,6 +24,7 @@ test "the tally and the ticks follow each toss" {
   expect tally(tab) == ["3 of 9", "1"] and marks(tab) == (3, 0)
   toss_well(tab, :blue)
   expect tally(tab) == ["5 of 9", "2"] and marks(tab) == (5, 0)
+  expect tab.count(css(".lamp.lit")) == 5 and tab.texts(css(".scoreboard text")) == ["2 tosses"]
   toss_well(tab, :yellow)
   expect tally(tab) == ["9 of 9", "3"] and marks(tab) == (9, 0)
 }

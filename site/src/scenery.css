@@ -5,9 +5,9 @@
 .canvas { fill: #113f47 }
 .canvas.pale { fill: #1b5760 }
 
-.shade { fill: #0007; filter: blur(12px) }
 .awning { fill: #158a8a }
 .awning.pale { fill: var(--cream) }
+.bulb { fill: #fff3b8; stroke: #ffc23d; stroke-width: 5 }
 
 .counter { fill: #6b3f24 }
 .grain { stroke: #4c2a16; stroke-width: 3 }

@@ -62,13 +62,18 @@ view SideWall(x: F64) {
 }
 
 pub view Awning() {
-  <rect class="shade" x="-680" width="1360" height="112"/>
+  <linearGradient id="shade" x2="0" y2="1">
+    <stop offset="0.5" stop-opacity="0.7"/>
+    <stop offset="1" stop-opacity="0"/>
+  </linearGradient>
+  <rect x="-680" width="1360" height="130" fill="url(#shade)"/>
   for stripe in -8..=8 {
     <path
       class="awning"
       class.pale={stripe % 2 != 0}
       d="M {stripe * 80 - 40} 0 v 62 a 40 34 0 0 0 80 0 V 0 Z"
     />
+    <circle class="bulb" cx={stripe * 80} cy="58" r="9"/>
   }
 }
 

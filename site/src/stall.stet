@@ -8,7 +8,9 @@ import ./play { Airborne }
 import ./prize_art { PrizeShelf }
 import ./regions { Regions }
 import ./scenery { Awning, Booth, Counter }
+import ./scoreboard { Scoreboard }
 import ./windsock { Windsock }
+import ./words { breeze_words }
 
 const far_away = 10_000.0
 
@@ -20,7 +22,11 @@ live raised: Airborne? = if play.can_toss {
 }
 
 pub view Stall() {
-  <AimingPicture camera={:front} id="stall" aria-label="The stall">
+  <AimingPicture
+    camera={:front}
+    id="stall"
+    aria-label="The stall. {breeze_words(play.dealt.breeze)}."
+  >
     <Booth/>
     if not play.is_won { <PrizeShelf within_reach={play.prize_within_reach}/> }
     <Regions camera={:front} game={play.game}/>
@@ -32,6 +38,7 @@ pub view Stall() {
     if play.airborne is some(airborne) { <HoopShadow camera={:front} pose={airborne.pose}/> }
     <Counter/>
     <Windsock breeze={play.dealt.breeze}/>
+    <Scoreboard game={play.game}/>
     <BottlesAndHoop/>
     if play.can_toss { <ArcDots hoop={play.chosen} aim={play.aim}/> }
     if play.can_toss { <Grip/> }

@@ -6,11 +6,9 @@ import ./hoops { Arrangement, Hoop, Label }
 import ./puzzle { Bottle }
 
 pub fn opening(breeze: Breeze) -> Text {
-  if breeze == 0 {
-    return "Land each hoop around every bottle that wears its dot, and no others. Drag on the floor to aim."
-  }
-
-  "The chalk ring doesn't allow for the breeze, so aim a little to the {side_word(-breeze)}."
+  goal = "Land each hoop around just the bottles that wear its dot."
+  if breeze == 0 { return "{goal} Drag on the floor to aim." }
+  "{goal} To allow for the breeze, aim a little to the {side_word(-breeze)}."
 }
 
 pub fn breeze_words(breeze: Breeze) -> Text {
