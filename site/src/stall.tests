@@ -1,0 +1,49 @@
+// These read back the player's view of the first round, whose bottles are listed in plan.tests.
+import test_tabs { BrowserTab, css, wait }
+import ./dealer { deal }
+import ./player { open_stall, set_aim, toss_well }
+
+with test_tabs
+
+fn attribute(tab: BrowserTab, selector: Str, name: Str) -> Text {
+  tab.attribute(css(selector), name) else panic("{selector} has no {name}")
+}
+
+// At 976 mm back, the scale is 3400 / 4376, and at 209 it's 3400 / 3609.
+test "the furthest bottle is drawn first and smallest, and the nearest last" {
+  tab = open_stall()
+  expect attribute(tab, "#stall .bottle:not(.bottle ~ .bottle)", "transform")
+    == "translate(-258.0 362.2) scale(0.777)"
+  expect attribute(tab, "#stall .bottle:not(:has(~ .bottle))", "transform")
+    == "translate(-331.6 841.1) scale(0.942)"
+}
+
+// A strength of 30 comes down 460 mm back, where the scale is 3400 / 3860.
+test "the dashed ring is drawn at the aim's target, in both pictures" {
+  tab = open_stall()
+  tab.type("Strength", "30")
+  expect attribute(tab, "#stall .chalk-ring", "d").starts_with("M 211.4 663.4 ")
+  expect attribute(tab, "#plan .chalk-ring", "d").starts_with("M 240.0 660.0 ")
+}
+
+test "a hoop starts in front of every bottle, and comes down among them" {
+  tab = open_stall()
+  slices = css("#stall > .tube:has([d^='M'])")
+  expect tab.count(slices) == 1 and tab.count(css(".tube:has([d^='M']) ~ .bottle")) == 0
+
+  // Red's last bounces span 418 to 898 mm back, so five bottles cut it into six slices.
+  dealt = deal(1)
+  seconds = flight.fly(dealt.aims[0], 0, dealt.puzzle.spots()).seconds()
+  set_aim(tab, :red, dealt.aims[0])
+  tab.click("Toss red")
+  wait(Duration.from_ms((seconds * 1000.0).to_int_clamped() - 100))
+  expect tab.is_visible("Red is in the air…") and tab.count(slices) == 6
+}
+
+test "the floor is shaded in the player's view too" {
+  tab = open_stall()
+  toss_well(tab, :red)
+  toss_well(tab, :yellow)
+  expect tab.count(css("#stall .region")) == 3
+  expect tab.count(css("#stall .region-orange.is-satisfied")) == 1
+}
