@@ -1,3 +1,4 @@
+import fnv
 import ./game { Game }
 
 test "every round is dealt, and the stallholder's three tosses win it" {
@@ -15,6 +16,43 @@ test "every round is dealt, and the stallholder's three tosses win it" {
 
 test "a round is the same each time, and differs from the next" {
   expect deal(4) == deal(4) and deal(4).puzzle != deal(5).puzzle
+}
+
+// All that makes a round the puzzle that it is: its breeze, and each bottle's place and dots.
+fn described(round: Round) -> List<Text> {
+  dealt = deal(round)
+  ["breeze {dealt.breeze}"] + dealt.puzzle.bottles.map(bottle => {
+    dots = bottle.label.hoops().map(hoop => " {hoop.name}").join("")
+    "({bottle.spot.x}, {bottle.spot.y}){dots}"
+  })
+}
+
+test "the tenth round is the one that players have been given" {
+  expect described(10) == [
+    "breeze -2",
+    "(-448, 357)",
+    "(-233, 390) yellow",
+    "(-132, 686) blue",
+    "(-101, 228) yellow",
+    "(-22, 778) blue",
+    "(31, 302) red yellow",
+    "(91, 566) red blue",
+    "(202, 859)",
+    "(259, 343) red",
+  ]
+}
+
+// Saved scores and shared addresses name a round only by its number. So if this fails, don't paste
+// in the new sums: undo whatever moved the deals, which may be in the physics or in Stet's
+// `random`.
+test "every round is the one that players have been given" {
+  set_time_limit(120s)
+  rounds = List.filled_by(last_round, index => described(index + 1).join(", "))
+  expect rounds.chunks(111).map(ninth => fnv.hash_32(ninth.join("\n"))) == [
+    2768841921, 1692631185, 3746192579, 490641933, 963262598, 3105501005, 1033555174, 2957139512,
+    3346073963,
+  ]
+  expect Set.of(rounds).size == 999
 }
 
 test "the breeze gets up over the first nine rounds" {
