@@ -71,12 +71,6 @@ test "bottles stand clear of each other and of the walls, from left to right" (r
   }
 }
 
-test "a toss at a dealt round stops where it may lie" (round: Round, aim: Aim) {
-  dealt = deal(round)
-  end = fly(aim, dealt.breeze, dealt.puzzle.spots()).end()
-  expect resting_spot(end, dealt.puzzle.spots()) is some(spot) and spot.distance_squared(end) <= 25
-}
-
 test "each hoop shares a bottle with another" (round: Round, hoop: Hoop) {
   expect deal(round).puzzle.bottles
     .any(bottle => bottle.label.has(hoop) and bottle.label.hoops() != [hoop])

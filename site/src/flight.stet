@@ -8,13 +8,23 @@ import ./vector { Vector }
 // A step has to be short enough that the fastest hoop can't jump through a neck.
 const steps_a_second = 400
 const step_seconds = 1.0 / F64(steps_a_second)
-const most_steps = 8 * steps_a_second
+
+// This is only a backstop. A hoop that bounces back over the counter can take over nine seconds.
+const most_steps = 30 * steps_a_second
+
+// No hoop flies this far in a step, but one that lands on three necks at once is pushed out by each
+// of them, and would jump.
+const longest_step = 9.0
 
 // A slower touch than this makes no sound, and doesn't bounce.
 const gentle_speed = 110.0
 
 // A hoop that has stayed on the bottles' shoulders or the counter for this long is wedged there.
 const wedged_steps = 60
+
+// One that rattles among three bottles is never slow for that long, but it gets nowhere either.
+const rattling_steps = steps_a_second
+const rattling_reach = 10.0
 
 // The breeze blows across the stall, and is positive toward the right.
 pub type Breeze = Int where -3 <= it <= 3
@@ -54,6 +64,7 @@ pub fn fly(aim: Aim, breeze: Breeze, bottles: [Spot]) -> Flight {
   var hoop = Motion { center: hand, velocity: aim.velocity() }
   var flight = Flight { poses: [Pose { center: hand }] }
   for _ in 0..most_steps {
+    before = hoop.center
     hoop.advance(if flight.knocks.is_empty() { breeze } else { 0 })
     for contact in contacts(hoop.center, bottles) {
       speed = hoop.collide(contact)
@@ -62,6 +73,7 @@ pub fn fly(aim: Aim, breeze: Breeze, bottles: [Spot]) -> Flight {
       }
     }
 
+    hoop.keep_near(before)
     flight.poses.push(hoop.pose())
     if not hoop.has_stopped() { continue }
     room = resting_spot(hoop.center.nearest_spot(), bottles) else break
@@ -79,12 +91,15 @@ type Motion {
   tilt: Vector = Vector {},
   tilt_rate: Vector = Vector {},
   slow_steps: Int = 0,
+  place: Vector = hand,
+  steps_in_place: Int = 0,
   goal: Spot? = none,
 }
 
 fn Motion.height(self) -> F64 { @center.z - F64(tube_radius) }
 
 fn Motion.has_stopped(self) -> Bool {
+  if @steps_in_place > rattling_steps { return true }
   if @height() < 1.0 {
     @velocity.flat().length() < 1.0 and @slow_steps > 10
   } else {
@@ -108,10 +123,17 @@ fn Motion.advance(edit self, breeze: Breeze) {
   @velocity = @velocity + pull * step_seconds
   if @goal is some(goal) and @center.z > bottle_height { @steer_toward(goal) }
   @slow_steps = if @velocity.length() < gentle_speed { @slow_steps + 1 } else { 0 }
+  @steps_in_place += 1
+  if (@center - @place).length() > rattling_reach { @mark_place() }
 
   // The tilt is a damped spring, so that a hoop wobbles after a knock and then levels out.
   @tilt_rate = @tilt_rate - (@tilt * 320.0 + @tilt_rate * 5.0) * step_seconds
   @tilt = @tilt + @tilt_rate * step_seconds
+}
+
+fn Motion.mark_place(edit self) {
+  @place = @center
+  @steps_in_place = 0
 }
 
 // Pushes the hoop out of what it's touching, and returns how fast it hit.
@@ -130,9 +152,15 @@ fn Motion.collide(edit self, contact: Contact) -> F64 {
   speed
 }
 
+fn Motion.keep_near(edit self, before: Vector) {
+  step = @center - before
+  if step.length() > longest_step { @center = before + step.with_length(longest_step) }
+}
+
 // A wedged hoop is bent, and springs up over the necks toward a place where it can drop.
 fn Motion.spring_toward(edit self, goal: Spot) {
   @goal = goal
+  @mark_place()
   rise = bottle_height + 70.0 - @center.z
   climb = (2.0 * gravity * rise).sqrt()
   @velocity = (Vector.at(goal) - @center).flat() / (2.0 * climb / gravity) + Vector { z: climb }

@@ -1,3 +1,5 @@
+import random
+import ./dealer { Round, deal }
 import ./samples
 
 // This comes down 460 mm from the counter, in the middle of the stall.
@@ -52,18 +54,88 @@ test "a hoop that's too narrow for two bottles wedges, and springs free" {
     and spot.distance_squared(flight.end()) <= 25
 }
 
-// The game would move a hoop that ended in a bottle, but the player would see it jump.
+// Whether the tube is deeper in a wall, or in a bottle below its shoulder, than its own thickness.
+fn is_buried(center: Vector, bottles: [Spot]) -> Bool {
+  if center.x.abs() > 393.0 + 14.0 or center.y > 853.0 + 14.0 { return true }
+  center.z < 80.0 and bottles.any(bottle => {
+    ((center - Vector.at(bottle)).flat().length() - 240.0).abs() < 45.0 - 14.0
+  })
+}
+
+// The game would move a hoop that ended in a bottle or in the air, but the player would see it
+// jump.
+fn expect_good_flight(aim: Aim, breeze: Breeze, bottles: [Spot]) {
+  flight = fly(aim, breeze, bottles)
+  centers = flight.poses.map(pose => pose.center)
+  expect centers[0] == hand
+  for step in 1..centers.size {
+    expect (centers[step] - centers[step - 1]).length() < 10.0 and centers[step].z > 5.0
+    expect not is_buried(centers[step], bottles)
+  }
+
+  // It has come to a stop on the floor by itself, and the game is told where.
+  last = centers[centers.size - 1]
+  expect flight.poses.size <= most_steps and flight.seconds() < 12.0
+  expect flight.pose_at(flight.seconds()).center == last and last.z < 8.0
+  expect (last - centers[centers.size - 11]).length() < 3.0
+  expect (last.flat() - Vector.at(flight.end())).length() < 1.0
+  expect resting_spot(flight.end(), bottles) is some(spot)
+    and spot.distance_squared(flight.end()) <= 25
+}
+
+fn expect_good_flight_in(round: Round, aim: Aim) {
+  dealt = deal(round)
+  expect_good_flight(aim, dealt.breeze, dealt.puzzle.spots())
+}
+
 test "every toss moves smoothly, and stops on the floor where it may lie" (
   aim: Aim,
   breeze: Breeze,
 ) {
-  flight = fly(aim, breeze, samples.spots)
-  for step in 1..flight.poses.size {
-    center = flight.poses[step].center
-    expect (center - flight.poses[step - 1].center).length() < 10.0 and center.z > 5.0
-  }
+  expect_good_flight(aim, breeze, samples.spots)
+}
 
-  expect flight.poses.size <= most_steps and flight.pose_at(flight.seconds()).center.z < 8.0
-  expect resting_spot(flight.end(), samples.spots) is some(spot)
-    and spot.distance_squared(flight.end()) <= 25
+test "so does a toss at a dealt round" (round: Round, aim: Aim) {
+  expect_good_flight_in(round, aim)
+}
+
+test "so do the stallholder's tosses in every round, and three wild ones" {
+  set_time_limit(120s)
+  var rng = random.new(1)
+  for round in 1..=dealer.last_round {
+    dealt = deal(round)
+    wild = List.filled_by(3, _ => {
+      Aim {
+        direction: rng.between(-80, 80),
+        arc: rng.between(30, 75),
+        strength: rng.between(0, 100),
+      }
+    })
+
+    for aim in dealt.aims + wild { expect_good_flight(aim, dealt.breeze, dealt.puzzle.spots()) }
+  }
+}
+
+test "a skid goes on until friction has ended it" {
+  for arc in 35..=65 {
+    flight = fly(Aim { arc, strength: 15 }, 0, [])
+    [before, last] = flight.poses[flight.poses.size - 2..] else panic("there are two")
+    expect (last.center - before.center).flat().length() < 0.01
+  }
+}
+
+// The next three each happen to about one toss in a million.
+test "a hoop that bounces back over the counter has time to get home" {
+  expect_good_flight_in(348, Aim { direction: 77, arc: 74, strength: 91 })
+  expect_good_flight_in(534, Aim { direction: -71, arc: 75, strength: 77 })
+}
+
+test "a hoop that lands on three necks at once doesn't jump" {
+  expect_good_flight_in(764, Aim { direction: -18, arc: 73, strength: 97 })
+  expect_good_flight_in(939, Aim { direction: -70, arc: 74, strength: 74 })
+}
+
+test "a hoop that rattles on three bottles' shoulders springs free" {
+  expect_good_flight_in(118, Aim { direction: -12, arc: 74, strength: 100 })
+  expect_good_flight_in(926, Aim { direction: -42, arc: 75, strength: 79 })
 }
