@@ -23,6 +23,9 @@ pub fn Spot.distance_squared(self, other: Spot) -> Int {
   (@x - other.x) * (@x - other.x) + (@y - other.y) * (@y - other.y)
 }
 
+// The larger of the distances across and back, so that equally far spots form a square.
+pub spec fn offset(a: Spot, b: Spot) -> Int { max((a.x - b.x).abs(), (a.y - b.y).abs()) }
+
 // Whether the whole of the bottle's base is within the hoop.
 pub fn surrounds(hoop: Spot, bottle: Spot) -> Bool {
   limit = hoop_radius - tube_radius - bottle_radius
@@ -49,9 +52,24 @@ pub fn resting_spot(wanted: Spot, bottles: [Spot]) -> Spot? {
   claim if result is some(spot) { can_rest(spot, bottles) }
   claim if can_rest(wanted, bottles) { result == wanted }
 
+  // It finds room if there's any, and there's none nearer.
+  claim every room: Spot {
+    if can_rest(room, bottles) {
+      result is some(spot) and offset(wanted, spot) <= offset(wanted, room)
+    }
+  }
+
   if can_rest(wanted, bottles) { return wanted }
-  for reach in 1..=2 * half_width {
-    for along in -reach..=reach {
+  for reach in 1..2 * half_width + 1 {
+    invariant every room: Spot { offset(wanted, room) >= reach or not can_rest(room, bottles) }
+
+    for along in -reach..reach + 1 {
+      invariant every room: Spot {
+        offset(wanted, room) != reach
+          or place_along(wanted, room, reach) >= along
+          or not can_rest(room, bottles)
+      }
+
       for (right, back) in [(along, -reach), (along, reach), (-reach, along), (reach, along)] {
         x = Across.of(wanted.x + right) else continue
         y = Back.of(wanted.y + back) else continue
@@ -61,6 +79,11 @@ pub fn resting_spot(wanted: Spot, bottles: [Spot]) -> Spot? {
   }
 
   none
+}
+
+// How far along its side of the square a spot is.
+spec fn place_along(middle: Spot, spot: Spot, reach: Int) -> Int {
+  if (spot.y - middle.y).abs() == reach { spot.x - middle.x } else { spot.y - middle.y }
 }
 
 // This says what `surrounds` and `misses` are for, without their limits: every point of the

@@ -1,5 +1,5 @@
 // One go at a puzzle: where the player's hoops lie, and how many tosses that took.
-import ./floor { Spot, can_rest, misses, resting_spot, surrounds }
+import ./floor { Spot, can_rest, misses, offset, resting_spot, surrounds }
 import ./hoops { Arrangement, Hoop, Label }
 import ./puzzle { Puzzle, Verdict, bottle_count }
 
@@ -34,6 +34,16 @@ pub fn Game.launch(edit self, hoop: Hoop) {
 // Lays the hoop at the spot, or as near as it can lie.
 pub fn Game.land(edit self, hoop: Hoop, spot: Spot) {
   claim if can_rest(spot, @puzzle.spots()) { @lying.spot(hoop) == spot }
+
+  // A hoop is never lost, and never carried past a place where it could have lain.
+  claim @lying.spot(hoop) is some(center) and can_rest(center, @puzzle.spots())
+  claim every room: Spot {
+    if can_rest(room, @puzzle.spots()) and @lying.spot(hoop) is some(center) {
+      offset(spot, center) <= offset(spot, room)
+    }
+  }
+
+  claim identical(self, Game { ..old self, lying: @lying })
   claim every other: Hoop {
     other == hoop or @lying.spot(other) == old @lying.spot(other)
   }

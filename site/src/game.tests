@@ -39,6 +39,15 @@ test "a hoop finds somewhere to lie, wherever it's dropped" (hoop: Hoop, spot: S
   expect game.lying.spot(hoop) is some(center) and can_rest(center, game.puzzle.spots())
 }
 
+// At (393, 760) the tube would be 5 mm into the bottle at (150, 620), and the wall is on its right.
+test "a hoop that can't lie where it stopped is laid close by, and not where it's wanted" (
+  hoop: Hoop,
+) {
+  var game = Game(sample_puzzle())
+  game.play(hoop, Spot { x: 393, y: 760 })
+  expect game.lying.spot(hoop) == Spot { x: 393, y: 769 }
+}
+
 test "a region is only as good as its worst bottle" {
   var game = Game(sample_puzzle())
   game.play(:red, red_spot)
