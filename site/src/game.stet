@@ -1,7 +1,7 @@
 // One go at a puzzle: where the player's hoops lie, and how many tosses that took.
-import ./floor { Spot, can_rest, misses, offset, resting_spot, surrounds }
+import ./floor { Spot, can_rest, is_within_walls, misses, offset, resting_spot, surrounds }
 import ./hoops { Arrangement, Hoop, Label }
-import ./puzzle { Puzzle, Verdict, bottle_count }
+import ./puzzle { Bottle, Puzzle, Verdict, bottle_count }
 
 pub type Game {
   pub readonly puzzle: Puzzle,
@@ -17,8 +17,16 @@ pub type Game {
       }
     }
   }
+  claim every hoop: Hoop {
+    if @lying.spot(hoop) is some(center) { is_within_walls(center) }
+  }
 
-pub fn Game.new(take puzzle: Puzzle) -> Game { Game { puzzle, lying: Arrangement {}, tosses: 0 } }
+pub fn Game.new(take puzzle: Puzzle) -> Game {
+  claim result.puzzle == old puzzle and result.tosses == 0 and result.hinted.is_empty()
+  claim every hoop: Hoop { result.lying.spot(hoop) is none }
+
+  Game { puzzle, lying: Arrangement {}, tosses: 0 }
+}
 
 // Takes the hoop off the floor, if it was there, and counts its toss.
 pub fn Game.launch(edit self, hoop: Hoop) {
@@ -26,6 +34,8 @@ pub fn Game.launch(edit self, hoop: Hoop) {
   claim every other: Hoop {
     other == hoop or @lying.spot(other) == old @lying.spot(other)
   }
+
+  claim identical(self, Game { ..old self, lying: @lying, tosses: @tosses })
 
   @lying.put(hoop, none)
   @tosses += 1
@@ -55,6 +65,11 @@ pub fn Game.land(edit self, hoop: Hoop, spot: Spot) {
 pub fn Game.buy_hint(edit self, hoop: Hoop) {
   claim @hinted.has(hoop) and @lying == old @lying
   claim @tosses == old @tosses + (if (old @hinted).has(hoop) { 0 } else { 1 })
+  claim every other: Hoop {
+    other == hoop or @hinted.has(other) == (old @hinted).has(other)
+  }
+
+  claim identical(@puzzle, old @puzzle)
 
   if @hinted.has(hoop) { return }
   @hinted.add(hoop)
@@ -62,6 +77,8 @@ pub fn Game.buy_hint(edit self, hoop: Hoop) {
 }
 
 pub fn Game.satisfied_count(self) -> Int {
+  claim result == @puzzle.bottles.count(bottle => @lying.around(bottle.spot) == bottle.label)
+
   @puzzle.bottles.count(bottle => bottle.verdict(@lying) == :satisfied)
 }
 
@@ -82,17 +99,36 @@ pub fn Game.is_won(self) -> Bool {
 pub data Slips { missed: Int, caught: Int }
 
 pub fn Game.slips(self, hoop: Hoop) -> Slips {
+  claim if @lying.spot(hoop) is some(center) {
+    result.missed
+        == @puzzle.bottles.count(bottle => bottle.label.has(hoop) and misses(center, bottle.spot))
+      and result.caught == @puzzle.bottles.count(
+        bottle => not bottle.label.has(hoop) and surrounds(center, bottle.spot)
+      )
+  }
+
   wronged = @puzzle.bottles.filter(bottle => bottle.is_wronged_by(hoop, @lying))
   missed = wronged.count(bottle => bottle.label.has(hoop))
-  Slips { missed, caught: wronged.size - missed }
+  Slips { missed, caught: wronged.count(bottle => not bottle.label.has(hoop)) }
 }
 
 pub fn Game.is_placed_well(self, hoop: Hoop) -> Bool {
+  claim result
+    == (@lying.spot(hoop) is some(center)
+      and (every bottle in @puzzle.bottles {
+        surrounds(center, bottle.spot) == bottle.label.has(hoop)
+      }))
+
   @lying.spot(hoop) is not none and @slips(hoop) == Slips { missed: 0, caught: 0 }
 }
 
 // The hoop to offer after a toss: the same one again if it's wrong, or else one that's still to do.
 pub fn Game.hoop_after(self, tossed: Hoop) -> Hoop {
+  claim if not @is_placed_well(tossed) { result == tossed }
+
+  // A player is never handed a hoop that's already right, while there's another to put right.
+  claim @is_won() or not @is_placed_well(result)
+
   if not @is_placed_well(tossed) { return tossed }
   Hoop.all.first_where(hoop => not @is_placed_well(hoop)) else tossed
 }
@@ -101,9 +137,8 @@ pub fn Game.hoop_after(self, tossed: Hoop) -> Hoop {
 pub fn Game.region_verdict(self, region: Label) -> Verdict? {
   spec within = @puzzle.bottles.filter(bottle => @lying.around(bottle.spot) == region)
   claim (result is none) == within.is_empty()
-  claim if result == :satisfied {
-    every bottle in within { bottle.label == region }
-  }
+  claim (result == :satisfied)
+    == (not within.is_empty() and (every bottle in within { bottle.label == region }))
 
   claim (result == :wrong) == (any bottle in within { bottle.verdict(@lying) == :wrong })
 
@@ -114,4 +149,36 @@ pub fn Game.region_verdict(self, region: Label) -> Verdict? {
 }
 
 // The count that the player would finish on if every hoop that's still wrong went right next time.
-pub fn Game.best_finish(self) -> Int { @tosses + Hoop.all.count(hoop => not @is_placed_well(hoop)) }
+pub fn Game.best_finish(self) -> Int {
+  claim @tosses <= result <= @tosses + 3
+  claim (result == @tosses) == @is_won()
+
+  @tosses + Hoop.all.count(hoop => not @is_placed_well(hoop))
+}
+
+// The two main rules as a player would judge them, with a ruler and without the helpers that the
+// game itself uses. A bottle is 38 mm in radius, and a hoop's tube lies from 233 to 247 mm out.
+pub proof fn rules_hold_on_the_floor(game: Game, bottle: Bottle, hoop: Hoop, point: Spot) {
+  require game.puzzle.bottles.has(bottle)
+
+  claim (bottle.verdict(game.lying) == :satisfied)
+    == (is_ringed(game.lying.red, bottle.spot) == bottle.label.red
+      and is_ringed(game.lying.yellow, bottle.spot) == bottle.label.yellow
+      and is_ringed(game.lying.blue, bottle.spot) == bottle.label.blue)
+
+  claim if game.lying.spot(hoop) is some(center) and square_between(point, bottle.spot) <= 38 * 38 {
+    not (233 * 233 <= square_between(point, center) <= 247 * 247)
+  }
+
+  if game.lying.spot(hoop) is some(center) and square_between(point, bottle.spot) <= 38 * 38 {
+    floor.tube_touches_no_part_of_a_bottle(center, bottle.spot, point)
+  }
+}
+
+spec fn is_ringed(hoop: Spot?, bottle: Spot) -> Bool {
+  hoop is some(center) and square_between(center, bottle) < 240 * 240
+}
+
+spec fn square_between(a: Spot, b: Spot) -> Int {
+  (a.x - b.x) * (a.x - b.x) + (a.y - b.y) * (a.y - b.y)
+}

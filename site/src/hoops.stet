@@ -60,6 +60,10 @@ pub fn Arrangement.around(self, bottle: Spot) -> Label {
 
 // Whether every hoop that's down could really lie where it is.
 pub fn Arrangement.fits_among(self, bottles: [Spot]) -> Bool {
+  claim result == (every hoop: Hoop {
+    if @spot(hoop) is some(center) { can_rest(center, bottles) }
+  })
+
   fits(@red, bottles) and fits(@yellow, bottles) and fits(@blue, bottles)
 }
 

@@ -37,6 +37,13 @@ pub type Puzzle { pub readonly bottles: List<Bottle>, pub readonly answer: Arran
 // Labels each bottle with the hoops around it. Gives none if that wouldn't be a proper puzzle.
 pub fn Puzzle.read_from(answer: Arrangement, spots: [Spot]) -> Puzzle? {
   claim if result is some(puzzle) { puzzle.answer == answer and puzzle.spots() == spots }
+  claim (result is not none)
+    == (spots.size == 9
+      and answer.fits_among(spots)
+      and (any spot in spots { answer.around(spot).is_blank() })
+      and (every hoop: Hoop {
+        any spot in spots { answer.is_around(hoop, spot) }
+      }))
 
   if spots.size != bottle_count or not answer.fits_among(spots) { return none }
   bottles = spots.map(spot => Bottle { spot, label: answer.around(spot) })
