@@ -9,6 +9,9 @@ import ./rounds { RoundPicker }
 import ./sound
 import ./stall { Stall }
 
+// Whatever a handler does, a score is saved only by `record_win`, which needs a game that's won.
+claim never uses Storage.set except [play.record_win, sound.toggle_mute]
+
 view Page() {
   <main class="dark" on.keydown={keys.press(event)}>
     <Header/>

@@ -1,5 +1,6 @@
-import test_tabs { BrowserTab, css }
-import ./player { message, open_stall, set_aim, toss, wait_for_landing, wild_aim, win }
+import test_tabs { BrowserTab, css, wait }
+import ./dealer { deal }
+import ./player { message, open_stall, set_aim, toss, toss_well, wait_for_landing, wild_aim, win }
 
 with test_tabs
 
@@ -48,4 +49,55 @@ test "scores that can't be read or saved don't stop the game" {
   tab.set_storage_full(true)
   win(tab)
   expect tab.is_visible("3 tosses win the bear.")
+}
+
+test "scores from an earlier visit are shown, and a win is saved beside them under its own round" {
+  tab = open_stall("/?round=12")
+  tab.store(:local, "scores", `{"fewest":[[1,3],[10,7],[11,6]]}`)
+  tab.reload()
+  expect tab.is_visible("Round 10, lollipop won") and tab.is_visible("Round 11, duck won")
+  expect tab.count(css("nav .won")) == 2
+  tab.click("Hint (+1 toss)")
+  win(tab, round: 12)
+  expect tab.stored(:local, "scores") == `{"fewest":[[1,3],[10,7],[11,6],[12,4]]}`
+}
+
+test "tabs that win at the same moment keep each round's best between them" {
+  goes: List<(dealer.Round, Bool)> = [(1, false), (1, true), (2, true)]
+  tabs = goes.map(((round, takes_hint)) => {
+    tab = open_stall("/?round={round}")
+    if takes_hint { tab.click("Hint (+1 toss)") }
+    toss_well(tab, :red, round: round)
+    toss_well(tab, :yellow, round: round)
+    set_aim(tab, :blue, deal(round).aims[2])
+    tab
+  })
+
+  for tab in tabs { tab.click("Toss blue") }
+  for tab in tabs { wait_for_landing(tab) }
+  for tab in tabs {
+    expect tab.is_visible("All nine!") and tab.count(css("nav .won")) == 2
+    expect tab.is_visible("Round 1, bear won") and tab.is_visible("Round 2, duck won")
+  }
+}
+
+test "a tab that missed another's win doesn't write over it" {
+  tab = open_stall()
+  tab.store(:local, "scores", `{"fewest":[[5,3]]}`, is_heard: false)
+  win(tab)
+  expect tab.stored(:local, "scores") == `{"fewest":[[5,3],[1,3]]}`
+}
+
+test "a winning toss that's abandoned in the air saves nothing, in any round" {
+  for escape in ["Round 2", "Start over", "Show me"] {
+    tab = open_stall("/?round=1")
+    toss_well(tab, :red)
+    toss_well(tab, :yellow)
+    set_aim(tab, :blue, deal(1).aims[2])
+    tab.click("Toss blue")
+    wait(300ms)
+    tab.click(escape)
+    wait(15s)
+    expect tab.stored(:local, "scores") is none
+  }
 }

@@ -37,6 +37,10 @@ pub live can_hint = @can_toss and not @game.hinted.has(@chosen)
 pub live prize_within_reach =
   prize_for(@game.best_finish() - (if @airborne is none { 0 } else { 1 }))
 
+// The game is always of the round that was dealt, and a hoop is never both in the air and down.
+tested claim @game.puzzle == @dealt.puzzle
+tested claim if @airborne is some(flying) { @game.lying.spot(flying.hoop) is none }
+
 fn round_in_address() -> Round? { Round.of(try (try router.query("round")).to_int()) }
 
 pub fn open_round(number: Round) {
@@ -79,7 +83,7 @@ pub action toss() {
   if not @can_toss { return }
   hoop = @chosen
   await throw(hoop, @aim)
-  if @game.is_won() { record_win(@round, @game.tosses) }
+  if @game.is_won() { record_win(@round, @game) }
 
   // A player who has already picked up another hoop keeps it.
   if @chosen == hoop { @chosen = @game.hoop_after(hoop) }
@@ -115,7 +119,11 @@ fn throw(hoop: Hoop, thrown: Aim) {
   if @game.is_won() { sound.fanfare() } else if @game.is_placed_well(hoop) { sound.chime() }
 }
 
-fn record_win(won: Round, tosses: Int) { @saved_scores.change(it => it.record(won, tosses)) }
+pub fn record_win(won: Round, finished: Game) {
+  proved require finished.is_won()
+
+  @saved_scores.change(it => it.record(won, finished.tosses))
+}
 
 fn play_back(hoop: Hoop, flight: Flight) {
   @airborne = Airborne { hoop, pose: flight.pose_at(0.0) }

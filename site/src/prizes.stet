@@ -20,6 +20,11 @@ pub Scores is Json
 pub fn Scores.record(edit self, round: Int, tosses: Int) {
   claim @fewest.get(round) == min(tosses, (old @fewest).get(round) else tosses)
 
+  // A win never earns or changes a score in another round.
+  claim every other: Int {
+    other == round or @fewest.get(other) == (old @fewest).get(other)
+  }
+
   // Playing again never costs a prize that has been won, in this round or in any other.
   claim every won, before in old @fewest {
     @fewest.get(won) is some(after) and Int(prize_for(after)) <= Int(prize_for(before))
@@ -31,6 +36,9 @@ pub fn Scores.record(edit self, round: Int, tosses: Int) {
 pub fn Scores.prize(self, round: Int) -> Prize? { prize_for(try @fewest.get(round)) }
 
 pub fn Scores.first_unwon(self) -> Int {
+  claim result >= 1 and not @fewest.has(result)
+  claim every earlier in 1..result { @fewest.has(earlier) }
+
   var round = 1
   while @fewest.has(round) { round += 1 }
   round
