@@ -104,14 +104,7 @@ test "so do the stallholder's tosses in every round, and three wild ones" {
   var rng = random.new(1)
   for round in 1..=dealer.last_round {
     dealt = deal(round)
-    wild = List.filled_by(3, _ => {
-      Aim {
-        direction: rng.between(-80, 80),
-        arc: rng.between(30, 75),
-        strength: rng.between(0, 100),
-      }
-    })
-
+    wild = List.filled_by(3, _ => samples.random_aim(edit rng))
     for aim in dealt.aims + wild { expect_good_flight(aim, dealt.breeze, dealt.puzzle.spots()) }
   }
 }

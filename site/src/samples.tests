@@ -1,4 +1,6 @@
 // A puzzle that's small enough to work out by hand, for other files' tests.
+import random { Rng }
+import ./aim { Aim }
 import ./floor { Spot }
 import ./hoops { Arrangement }
 import ./puzzle { Puzzle }
@@ -23,4 +25,9 @@ pub const spots: List<Spot> = [
 
 pub fn sample_puzzle() -> Puzzle {
   Puzzle.read_from(answer, spots) else panic("the sample is a proper puzzle")
+}
+
+// Any toss that the sliders can make.
+pub fn random_aim(edit rng: Rng) -> Aim {
+  Aim { direction: rng.between(-80, 80), arc: rng.between(30, 75), strength: rng.between(0, 100) }
 }

@@ -1,13 +1,10 @@
 // These read back the player's view of the first round, whose bottles are listed in plan.tests.
-import test_tabs { BrowserTab, css, wait }
+import test_tabs { css, wait }
 import ./dealer { deal }
+import ./onlooker { attribute }
 import ./player { open_stall, set_aim, toss_well }
 
 with test_tabs
-
-fn attribute(tab: BrowserTab, selector: Str, name: Str) -> Text {
-  tab.attribute(css(selector), name) else panic("{selector} has no {name}")
-}
 
 // At 976 mm back, the scale is 3400 / 4376, and at 209 it's 3400 / 3609.
 test "the furthest bottle is drawn first and smallest, and the nearest last" {

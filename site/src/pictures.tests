@@ -1,0 +1,172 @@
+// The rules, as a player would check them by looking at either picture.
+import random
+import test_tabs { BrowserTab, css }
+import ./aim { Aim }
+import ./dealer { Round, deal }
+import ./floor { Spot }
+import ./hoops { Hoop, Label }
+import ./onlooker {
+  Mark, Picture, Place, attribute, corners, dots, encloses, lying_outline, mark, number,
+}
+import ./player { open_stall, tally, toss, toss_well, win }
+import ./samples { random_aim }
+import ./words { label_words }
+import ./flight
+
+with test_tabs
+
+fn expect_bottles_of(tab: BrowserTab, round: Round) {
+  for picture in Picture.all {
+    expect tab.count(css("#{picture.name} .bottle")) == 9
+    for bottle in deal(round).puzzle.bottles {
+      expect tab.count(css(picture.bottle(bottle.spot))) == 1
+      expect dots(tab, picture.bottle(bottle.spot)) == bottle.label
+    }
+  }
+}
+
+test "each bottle stands at its own spot and wears its own label, however the round was opened" {
+  tab = open_stall()
+  expect_bottles_of(tab, 1)
+  win(tab)
+  tab.click("Next round")
+  expect_bottles_of(tab, 2)
+  tab.click("Round 7")
+  expect_bottles_of(tab, 7)
+  tab.click("Later rounds")
+  expect_bottles_of(tab, 10)
+  tab.reload()
+  expect_bottles_of(tab, 10)
+  expect_bottles_of(open_stall("/?round=999"), 999)
+}
+
+test "each bottle's title names its own dots" {
+  tab = open_stall()
+  for bottle in deal(1).puzzle.bottles {
+    expect tab.name_of(css(Picture.stall.bottle(bottle.spot)))
+      == "Wants {label_words(bottle.label)}"
+  }
+}
+
+// The mark that a bottle has earned, going only by its dots and by the hoops that are drawn.
+fn earned_mark(label: Label, foot: Place, outlines: [List<Place>]) -> Mark {
+  amiss = Hoop.all.filter(hoop => encloses(outlines[Int(hoop)], foot) != label.has(hoop))
+  if amiss.is_empty() { return :tick }
+  if amiss.all(hoop => outlines[Int(hoop)].is_empty()) { :unmarked } else { :cross }
+}
+
+table class_for(mark: Mark) -> Str {
+  :tick     => "is-satisfied"
+  :cross    => "is-wrong"
+  :unmarked => "is-pending"
+}
+
+// Returns the marks from left to right, on which the pictures and the tally have to agree.
+fn checked_marks(tab: BrowserTab, round: Round) -> List<Mark> {
+  spots = deal(round).puzzle.spots()
+  marks = spots.map(spot => mark(tab, Picture.plan.bottle(spot)))
+  for picture in Picture.all {
+    outlines = Hoop.all.map(hoop => lying_outline(tab, picture, hoop))
+    for index, spot in spots {
+      bottle = picture.bottle(spot)
+      expect mark(tab, bottle) == earned_mark(dots(tab, bottle), picture.foot(spot), outlines)
+      expect mark(tab, bottle) == marks[index]
+      expect tab.count(css("{bottle}.{class_for(marks[index])}")) == 1
+    }
+  }
+
+  ticks = marks.count(each => each == :tick)
+  expect tally(tab)[0] == "{ticks} of 9" and tab.count(css(".lamp.lit")) == ticks
+  expect tab.is_visible("All nine!") == (ticks == 9)
+  marks
+}
+
+// The first round's bottles are listed in plan.tests.
+test "a bottle is ticked just when the hoops that are drawn around it match its dots" {
+  tab = open_stall()
+  expect checked_marks(tab, 1)
+    == [:tick, :tick, :unmarked, :unmarked, :unmarked, :unmarked, :unmarked, :unmarked, :unmarked]
+  toss(tab, :yellow, deal(1).aims[2])
+  toss_well(tab, :red)
+  expect checked_marks(tab, 1)
+    == [:tick, :tick, :cross, :cross, :unmarked, :cross, :cross, :cross, :tick]
+  toss_well(tab, :blue)
+  toss_well(tab, :yellow)
+  expect checked_marks(tab, 1).all(each => each == :tick)
+}
+
+// A ring's corners are 5° apart, starting from its right.
+fn expect_ring(outline: [Place], picture: Picture, center: Spot, up: F64) {
+  expect outline.size == 72
+  for index, corner in outline {
+    angle = F64(5 * index).to_radians()
+    (across, back) = (F64(center.x) + 240.0 * angle.cos(), F64(center.y) + 240.0 * angle.sin())
+    expect corner.distance(picture.place(across, back, up: up)) < 0.1
+  }
+}
+
+// How much floor the plan shows between a lying hoop's tube and the nearest bottle. The ring's
+// straight sides cut up to a quarter of a millimeter off its circle, so this measures the circle.
+fn least_gap(tab: BrowserTab, hoop: Hoop, spots: [Spot]) -> F64 {
+  outline = lying_outline(tab, :plan, hoop)
+  center = Place { x: (outline[0].x + outline[36].x) / 2.0, y: outline[0].y }
+  half_tube = number(tab, Picture.plan.tube(hoop), "stroke-width") / 2.0
+  gaps = spots.map(spot => {
+    to_tube = (center.distance(Picture.plan.foot(spot)) - center.distance(outline[0])).abs()
+    to_tube - half_tube - number(tab, "{Picture.plan.bottle(spot)} .rim", "r")
+  })
+
+  gaps.min() else panic("there are bottles")
+}
+
+fn toss_and_look(tab: BrowserTab, round: Round, hoop: Hoop, aim: Aim) {
+  dealt = deal(round)
+  spots = dealt.puzzle.spots()
+  rest = floor.resting_spot(flight.fly(aim, dealt.breeze, spots).end(), spots) else panic("no room")
+  toss(tab, hoop, aim)
+  for picture in Picture.all {
+    expect_ring(lying_outline(tab, picture, hoop), picture, rest, 7.0)
+  }
+
+  expect least_gap(tab, hoop, spots) > 0.0
+  _ = checked_marks(tab, round)
+}
+
+test "a hoop that leans on a bottle is drawn just clear of it" {
+  tab = open_stall()
+  toss_and_look(tab, 1, :red, Aim {})
+  expect least_gap(tab, :red, deal(1).puzzle.spots()) < 2.0
+}
+
+test "wild tosses are drawn where they stop, and judged as they're drawn, in any breeze" {
+  set_time_limit(120s)
+  for round in [3, 8, 10, 999] {
+    var rng = random.new(round)
+    tab = open_stall("/?round={round}")
+    for hoop in [Hoop.blue, :red, :yellow, :blue] {
+      toss_and_look(tab, round, hoop, random_aim(edit rng))
+    }
+  }
+}
+
+test "a hint is drawn where the stallholder's hoop lay, in both pictures" {
+  tab = open_stall()
+  tab.click("Yellow hoop")
+  tab.click("Hint (+1 toss)")
+  for picture in Picture.all {
+    outline = corners(attribute(tab, "#{picture.name} .hint.hoop-yellow", "d"))
+    expect_ring(outline, picture, Spot { x: -76, y: 738 }, 0.0)
+  }
+}
+
+// This measures what the browser has laid out, so it sees a size that a style sheet has changed.
+test "every bottle is 76 mm across, in both pictures" {
+  tab = open_stall()
+  for (picture, width, body) in [(Picture.stall, 1360.0, "glass"), (Picture.plan, 1320.0, "rim")] {
+    pixels_a_unit = tab.bounding_box(css("#{picture.name}")).width / width
+    for spot in deal(1).puzzle.spots() {
+      drawn = tab.bounding_box(css("{picture.bottle(spot)} .{body}")).width / pixels_a_unit
+      expect (drawn / picture.scale(F64(spot.y))).is_near(76.0, 0.5)
+    }
+  }
+}
