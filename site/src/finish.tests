@@ -32,6 +32,13 @@ test "prizes fade from the shelf once they're out of reach, and not before" {
   expect tab.is_visible("7 tosses win the lollipop.")
 }
 
+test "each prize is drawn as itself, over its own terms" {
+  tab = open_stall()
+  for (feature, terms) in [("bow", "3 tosses"), ("beak", "4 to 6"), ("swirl", "7 or more")] {
+    expect tab.texts(css(".offer:has(.{feature}) text")) == [terms]
+  }
+}
+
 test "a better go improves the prize, and a worse one doesn't take it away" {
   tab = open_stall()
   for (wasted, kept) in [(1, "duck"), (0, "bear"), (1, "bear")] {

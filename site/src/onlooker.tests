@@ -2,6 +2,7 @@
 import test_tabs { BrowserTab, css }
 import ./floor { Spot }
 import ./hoops { Hoop, Label }
+import ./vector { Vector }
 
 // The name of each is the id of its <svg>.
 pub type Picture = stall | plan
@@ -54,6 +55,16 @@ pub fn encloses(outline: [Place], point: Place) -> Bool {
   }
 
   is_inside
+}
+
+// A level ring's corners are 5° apart, starting from its right.
+pub fn expect_ring(outline: [Place], picture: Picture, center: Vector) {
+  expect outline.size == 72
+  for index, corner in outline {
+    angle = F64(5 * index).to_radians()
+    (across, back) = (center.x + 240.0 * angle.cos(), center.y + 240.0 * angle.sin())
+    expect corner.distance(picture.place(across, back, up: center.z)) < 0.1
+  }
 }
 
 pub fn Picture.tube(self, hoop: Hoop) -> Text { "#{@name} > .lying .hoop-{hoop.name} .paint" }

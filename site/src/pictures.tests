@@ -6,10 +6,12 @@ import ./dealer { Round, deal }
 import ./floor { Spot }
 import ./hoops { Hoop, Label }
 import ./onlooker {
-  Mark, Picture, Place, attribute, corners, dots, encloses, lying_outline, mark, number,
+  Mark, Picture, Place, attribute, corners, dots, encloses, expect_ring, lying_outline, mark,
+  number,
 }
 import ./player { open_stall, tally, toss, toss_well, win }
 import ./samples { random_aim }
+import ./vector { Vector }
 import ./words { label_words }
 import ./flight
 
@@ -45,6 +47,23 @@ test "each bottle's title names its own dots" {
   for bottle in deal(1).puzzle.bottles {
     expect tab.name_of(css(Picture.stall.bottle(bottle.spot)))
       == "Wants {label_words(bottle.label)}"
+  }
+}
+
+// People who can't tell the colors apart go by these corners.
+test "red's dot is at the top of a label, yellow's at the left and blue's at the right" {
+  tab = open_stall()
+  for picture in Picture.all {
+    [red, yellow, blue] = Hoop.all.map(hoop => {
+      bottle =
+        deal(1).puzzle.bottles.first_where(each => each.label.has(hoop)) else panic("it has one")
+      dot = "{picture.bottle(bottle.spot)} .dot.hoop-{hoop.name}"
+      expect tab.is_visible(css(dot)) and number(tab, dot, "r") > 10.0
+      Place { x: number(tab, dot, "cx"), y: number(tab, dot, "cy") }
+    }) else panic("there are three hoops")
+
+    expect yellow.x < red.x < blue.x and red.y < min(yellow.y, blue.y)
+    expect min(red.distance(yellow), red.distance(blue)) > 30.0 and yellow.distance(blue) > 30.0
   }
 }
 
@@ -95,16 +114,6 @@ test "a bottle is ticked just when the hoops that are drawn around it match its 
   expect checked_marks(tab, 1).all(each => each == :tick)
 }
 
-// A ring's corners are 5° apart, starting from its right.
-fn expect_ring(outline: [Place], picture: Picture, center: Spot, up: F64) {
-  expect outline.size == 72
-  for index, corner in outline {
-    angle = F64(5 * index).to_radians()
-    (across, back) = (F64(center.x) + 240.0 * angle.cos(), F64(center.y) + 240.0 * angle.sin())
-    expect corner.distance(picture.place(across, back, up: up)) < 0.1
-  }
-}
-
 // How much floor the plan shows between a lying hoop's tube and the nearest bottle. The ring's
 // straight sides cut up to a quarter of a millimeter off its circle, so this measures the circle.
 fn least_gap(tab: BrowserTab, hoop: Hoop, spots: [Spot]) -> F64 {
@@ -125,9 +134,10 @@ fn toss_and_look(tab: BrowserTab, round: Round, hoop: Hoop, aim: Aim) {
   rest = floor.resting_spot(flight.fly(aim, dealt.breeze, spots).end(), spots) else panic("no room")
   toss(tab, hoop, aim)
   for picture in Picture.all {
-    expect_ring(lying_outline(tab, picture, hoop), picture, rest, 7.0)
+    expect_ring(lying_outline(tab, picture, hoop), picture, Vector.at(rest, z: 7.0))
   }
 
+  expect Picture.all.all(picture => tab.is_visible(css(picture.tube(hoop))))
   expect least_gap(tab, hoop, spots) > 0.0
   _ = checked_marks(tab, round)
 }
@@ -155,7 +165,7 @@ test "a hint is drawn where the stallholder's hoop lay, in both pictures" {
   tab.click("Hint (+1 toss)")
   for picture in Picture.all {
     outline = corners(attribute(tab, "#{picture.name} .hint.hoop-yellow", "d"))
-    expect_ring(outline, picture, Spot { x: -76, y: 738 }, 0.0)
+    expect_ring(outline, picture, Vector { x: -76.0, y: 738.0 })
   }
 }
 

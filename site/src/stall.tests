@@ -1,7 +1,8 @@
 // These read back the player's view of the first round, whose bottles are listed in plan.tests.
 import test_tabs { css, wait }
+import ./aim { Aim }
 import ./dealer { deal }
-import ./onlooker { attribute }
+import ./onlooker { Picture, Place, attribute, corners, expect_ring, number }
 import ./player { open_stall, set_aim, toss_well }
 
 with test_tabs
@@ -35,6 +36,38 @@ test "a hoop starts in front of every bottle, and comes down among them" {
   tab.click("Toss red")
   wait(Duration.from_ms((seconds * 1000.0).to_int_clamped() - 100))
   expect tab.is_visible("Red is in the air…") and tab.count(slices) == 6
+}
+
+// For its first 300 ms this hoop is in front of every bottle, and so is drawn in one piece.
+test "a hoop in the air and its shadow follow its flight, and it keeps its color" {
+  tab = open_stall("/?round=8")
+  (dealt, thrown) = (deal(8), Aim { direction: -40, arc: 72, strength: 50 })
+  path = flight.fly(thrown, dealt.breeze, dealt.puzzle.spots())
+  set_aim(tab, :yellow, thrown)
+  tab.click("Toss yellow")
+  tab.click("Blue hoop")
+  for seconds in [0.1, 0.2, 0.3] {
+    wait(100ms)
+    center = path.pose_at(seconds).center
+    tube = corners(attribute(tab, "#stall > .tube.hoop-yellow .paint[d^='M']", "d"))
+    expect_ring(tube[..72], :stall, center)
+    for picture in Picture.all {
+      shadow = corners(attribute(tab, "#{picture.name} .hoop-shadow", "d"))
+      expect_ring(shadow, picture, center.flat())
+    }
+  }
+}
+
+test "the dotted arc follows the toss that's being aimed" {
+  tab = open_stall()
+  aimed = Aim { direction: 50, arc: 40, strength: 70 }
+  set_aim(tab, :red, aimed)
+  for step in [1, 13, 25] {
+    dot = ".arc circle:nth-child({step})"
+    point = aimed.point_along(F64(step) / 26.0)
+    drawn = Place { x: number(tab, dot, "cx"), y: number(tab, dot, "cy") }
+    expect drawn.distance(Picture.stall.place(point.x, point.y, up: point.z)) < 0.1
+  }
 }
 
 test "the floor is shaded in the player's view too" {
