@@ -61,9 +61,11 @@ pub fn resting_spot(wanted: Spot, bottles: [Spot]) -> Spot? {
 
   if can_rest(wanted, bottles) { return wanted }
   for reach in 1..2 * half_width + 1 {
+    // There was no room on any smaller square.
     invariant every room: Spot { offset(wanted, room) >= reach or not can_rest(room, bottles) }
 
     for along in -reach..reach + 1 {
+      // Nor on the part of this square that has been tried.
       invariant every room: Spot {
         offset(wanted, room) != reach
           or place_along(wanted, room, reach) >= along
