@@ -20,6 +20,18 @@ test "a hint marks the chosen hoop's place, and costs one toss however often it'
   expect tab.is_visible("4 tosses win the duck.")
 }
 
+test "a hoop that's already right has no hint to sell" {
+  tab = open_stall()
+  toss_well(tab, :red)
+  tab.click("Red hoop")
+  tab.press_in("Hint (+1 toss)", "enter")
+  expect tally(tab)[1] == "1" and tab.is_disabled("Hint (+1 toss)")
+
+  toss(tab, :red, wild_aim)
+  tab.click("Hint (+1 toss)")
+  expect tally(tab)[1] == "3" and tab.count(css("#stall .hint.hoop-red")) == 1
+}
+
 test "the stallholder wins the round, but not a prize, and gives the player's aim back" {
   tab = open_stall()
   toss(tab, :red, wild_aim)
