@@ -61,8 +61,14 @@ pub fn Game.land(edit self, hoop: Hoop, spot: Spot) {
   @lying.put(hoop, resting_spot(spot, @puzzle.spots()))
 }
 
+// A hint stays on the floor until its hoop has been placed well.
+pub fn Game.shows_hint(self, hoop: Hoop) -> Bool { @hinted.has(hoop) and not @is_placed_well(hoop) }
+
 // A hint costs a toss, and is paid for only once.
 pub fn Game.buy_hint(edit self, hoop: Hoop) {
+  // A player pays just when they're shown something new.
+  claim (@tosses != old @tosses) == (@shows_hint(hoop) and not old @shows_hint(hoop))
+
   claim @hinted.has(hoop) and @lying == old @lying
   claim @tosses == old @tosses + (if (old @hinted).has(hoop) { 0 } else { 1 })
   claim every other: Hoop {

@@ -60,10 +60,9 @@ pub view ChalkRing(camera: Camera, hoop: Hoop, aim: Aim) {
   </g>
 }
 
-// A hint stays on the floor until its hoop has been placed well.
 pub view Hints(camera: Camera, game: Game) {
   for hoop in Hoop.all {
-    if not game.hinted.has(hoop) or game.is_placed_well(hoop) { continue }
+    if not game.shows_hint(hoop) { continue }
     center = Vector.at(game.puzzle.answer.spot(hoop) else continue)
     <path class="hint hoop-{hoop.name}" d={camera.circle(center, radius)}/>
   }
