@@ -64,20 +64,29 @@ pub fn Game.land(edit self, hoop: Hoop, spot: Spot) {
 // A hint stays on the floor until its hoop has been placed well.
 pub fn Game.shows_hint(self, hoop: Hoop) -> Bool { @hinted.has(hoop) and not @is_placed_well(hoop) }
 
+pub fn Game.has_hint_to_sell(self, hoop: Hoop) -> Bool {
+  not @hinted.has(hoop) and not @is_placed_well(hoop)
+}
+
 // A hint costs a toss, and is paid for only once.
 pub fn Game.buy_hint(edit self, hoop: Hoop) {
   // A player pays just when they're shown something new.
   claim (@tosses != old @tosses) == (@shows_hint(hoop) and not old @shows_hint(hoop))
 
-  claim @hinted.has(hoop) and @lying == old @lying
-  claim @tosses == old @tosses + (if (old @hinted).has(hoop) { 0 } else { 1 })
+  claim (@shows_hint(hoop) or @is_placed_well(hoop)) and @lying == old @lying
+  claim if old @has_hint_to_sell(hoop) {
+    @tosses == old @tosses + 1
+  } else {
+    identical(self, old self)
+  }
+
   claim every other: Hoop {
     other == hoop or @hinted.has(other) == (old @hinted).has(other)
   }
 
   claim identical(@puzzle, old @puzzle)
 
-  if @hinted.has(hoop) { return }
+  if not @has_hint_to_sell(hoop) { return }
   @hinted.add(hoop)
   @tosses += 1
 }

@@ -31,7 +31,7 @@ var aims = List.filled(3, Aim {})
 pub live aim = if @is_shown { @dealt.aims[Int(@chosen)] } else { @aims[Int(@chosen)] }
 pub live is_won = @game.is_won()
 pub live can_toss = @airborne is none and not @is_won and not @is_shown
-pub live can_hint = @can_toss and not @game.hinted.has(@chosen)
+pub live can_hint = @can_toss and @game.has_hint_to_sell(@chosen)
 
 // A hoop in the air has been counted already, and may yet land well.
 pub live prize_within_reach =
