@@ -1,4 +1,4 @@
-import test_tabs
+import test_tabs { css }
 import ./player { message, open_stall, readings, wait_for_landing }
 
 with test_tabs
@@ -34,4 +34,11 @@ test "a button keeps Space, and a slider keeps the arrows" {
   expect tab.is_visible("Toss blue") and message(tab).starts_with("Land each hoop")
   tab.press_in("Arc", "left")
   expect readings(tab) == ["straight", "64°", "45%"]
+}
+
+test "Space tosses a hoop that was aimed with the keys, and doesn't buy another hint" {
+  tab = open_stall()
+  tab.click("Hint (+1 toss)")
+  for key in ["2", "left", "space"] { tab.press(key) }
+  expect message(tab) == "Yellow is in the air…" and tab.count(css(".hint.hoop-yellow")) == 0
 }
