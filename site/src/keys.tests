@@ -42,3 +42,22 @@ test "Space tosses a hoop that was aimed with the keys, and doesn't buy another 
   for key in ["2", "left", "space"] { tab.press(key) }
   expect message(tab) == "Yellow is in the air…" and tab.count(css(".hint.hoop-yellow")) == 0
 }
+
+test "once a key has picked or aimed a hoop, Space tosses it, whichever button had the focus" {
+  tab = open_stall("/?round=10")
+  named: List<Text> = [
+    "Sound", "How to play", "Earlier rounds", "Later rounds", "Red hoop", "Yellow hoop",
+    "Blue hoop", "Toss red", "Hint (+1 toss)", "Show me", "Start over",
+  ]
+  buttons = named + List.filled_by(9, index => "Round {10 + index}")
+  expect tab.count(css("button")) == buttons.size
+
+  for button in buttons {
+    for key in ["1", "left", "up", "w"] {
+      tab.press_in(button, key)
+      tab.press("space")
+      expect message(tab) == "Red is in the air…"
+      tab.click("Start over")
+    }
+  }
+}
