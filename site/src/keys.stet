@@ -30,6 +30,10 @@ pub fn press(event: KeyEvent) {
     :push(strength) => play.set_aim(play.aim.nudged(strength: strength))
     :toss => if not event.repeat { play.toss() }
   }
+
+  // Whoever aims with the keys will toss with Space, which the last button that they used would
+  // take.
+  if not play.is_won and has_match("button:focus") { Window.focus("toss") }
 }
 
 // A button keeps Space, and a slider keeps the arrows.

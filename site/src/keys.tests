@@ -1,5 +1,5 @@
 import test_tabs { css }
-import ./player { message, open_stall, readings, wait_for_landing }
+import ./player { message, open_stall, readings, wait_for_landing, win }
 
 with test_tabs
 
@@ -60,4 +60,11 @@ test "once a key has picked or aimed a hoop, Space tosses it, whichever button h
       tab.click("Start over")
     }
   }
+}
+
+test "a stray key after a win leaves the focus on the next round" {
+  tab = open_stall()
+  win(tab)
+  tab.press("left")
+  expect tab.is_focused("Next round")
 }
