@@ -67,3 +67,11 @@ test "choosing the round that's open doesn't clear it, and starting over keeps t
   tab.click("Start over")
   expect tally(tab)[1] == "0" and readings(tab) == ["40° right", "72°", "15%"]
 }
+
+test "a look at the later rounds doesn't end the go" {
+  tab = open_stall()
+  toss(tab, :red, wild_aim)
+  tab.click("Later rounds")
+  tab.click("Earlier rounds")
+  expect tally(tab)[1] == "1" and current_round(tab) == ["1"]
+}
