@@ -1,4 +1,5 @@
 import test_tabs { BrowserTab, css, wait }
+import ./onlooker { attribute }
 import ./player { message, open_stall, readings, tally, toss, wild_aim, win }
 
 with test_tabs
@@ -74,4 +75,31 @@ test "a look at the later rounds doesn't end the go" {
   tab.click("Later rounds")
   tab.click("Earlier rounds")
   expect tally(tab)[1] == "1" and current_round(tab) == ["1"]
+}
+
+// The stall's shapes show the bottles, the hoops, the hint and the aim.
+fn state_of_play(tab: BrowserTab) -> List<Text> {
+  paths =
+    [".lying .paint", ".hint", ".chalk-ring"].map(shape => attribute(tab, "#plan {shape}", "d"))
+  paths + tally(tab) + tab.texts(css(".plan li")) + [tab.address()]
+}
+
+test "only a button that offers a new go ends the one that's under way" {
+  tab = open_stall("/?round=14")
+  tab.click("Hint (+1 toss)")
+  toss(tab, :red, wild_aim)
+  before = state_of_play(tab)
+
+  // That leaves Toss, Show me, Start over and the other eight rounds.
+  harmless = [
+    "Round 14", "Hint (+1 toss)", "Sound", "How to play", "Yellow hoop", "Blue hoop", "Red hoop",
+    "Earlier rounds", "Later rounds",
+  ]
+  expect tab.count(css("button")) == harmless.size + 11
+  for button in harmless {
+    tab.press_in(button, "enter")
+    tab.press("escape")
+    tab.click("Red hoop")
+    expect state_of_play(tab) == before
+  }
 }
