@@ -36,6 +36,7 @@ test "each bottle stands at its own spot and wears its own label, however the ro
   tab.click("Round 7")
   expect_bottles_of(tab, 7)
   tab.click("Later rounds")
+  tab.click("Round 10")
   expect_bottles_of(tab, 10)
   tab.reload()
   expect_bottles_of(tab, 10)

@@ -6,8 +6,17 @@ import ./prize_art { PrizeIcon }
 
 const row_size = 9
 
+fn first_in_row(round: Round) -> Int { (round - 1) / row_size * row_size + 1 }
+
 pub view RoundPicker() {
-  live first = (play.round - 1) / row_size * row_size + 1
+  // Turning the row opens no round, since that would end the go.
+  var first = first_in_row(play.round)
+
+  task follow_round {
+    restart on play.round
+
+    @first = first_in_row(play.round)
+  }
 
   fn go_to(number: Int) {
     if Round.of(number) is some(round) and round != play.round { play.open_round(round) }
@@ -18,7 +27,7 @@ pub view RoundPicker() {
       class="turn"
       aria-label="Earlier rounds"
       disabled={@first == 1}
-      on.click={go_to(@first - 1)}
+      on.click={@first -= row_size}
     >
       <Icon name={icons.chevron_left}/>
     </button>
@@ -40,7 +49,7 @@ pub view RoundPicker() {
       class="turn"
       aria-label="Later rounds"
       disabled={@first + row_size > last_round}
-      on.click={go_to(@first + row_size)}
+      on.click={@first += row_size}
     >
       <Icon name={icons.chevron_right}/>
     </button>

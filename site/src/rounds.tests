@@ -42,11 +42,19 @@ test "the row of rounds turns nine at a time, up to the last" {
   tab.click("Later rounds")
   expect tab.texts(css(".round")) == ["10", "11", "12", "13", "14", "15", "16", "17", "18"]
   tab.click("Earlier rounds")
-  expect current_round(tab) == ["9"]
+  expect tab.texts(css(".round"))[0] == "1" and current_round(tab) == ["1"]
 
   last = open_stall("/?round=999")
   win(last, round: 999)
   expect last.is_disabled("Later rounds") and not last.is_visible("Next round")
+}
+
+test "the row turns by itself to a round that's opened" {
+  tab = open_stall("/?round=9")
+  for _ in 0..3 { tab.click("Later rounds") }
+  win(tab, round: 9)
+  tab.click("Next round")
+  expect tab.texts(css(".round"))[0] == "10" and current_round(tab) == ["10"]
 }
 
 test "a hoop in the air doesn't land in the next round, or after starting over" {
