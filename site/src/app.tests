@@ -84,6 +84,12 @@ test "the page fits a phone, a tablet and a laptop, with the toss button in view
   }
 }
 
+test "the whole stall can be seen on a phone that's on its side" {
+  tab = open_stall()
+  tab.resize(667, 375)
+  expect tab.bounding_box(css("#stall")).height <= 375.0
+}
+
 test "random play breaks nothing" {
   set_time_limit(120s)
   open_stall().run_random_steps(60)
