@@ -90,6 +90,20 @@ test "the whole stall can be seen on a phone that's on its side" {
   expect tab.bounding_box(css("#stall")).height <= 375.0
 }
 
+// A finger on the stall aims, so it needs somewhere else to scroll by.
+test "in any window, the stall fits with a finger's width to spare above or below it" {
+  set_time_limit(120s)
+  tab = open_stall("/?round=999")
+  for width in [320, 400, 480, 568, 667, 740, 860, 861, 932, 1280] {
+    for height in [280, 320, 375, 430, 540, 720] {
+      tab.resize(width, height)
+      stall = tab.bounding_box(css("#stall"))
+      expect stall.height <= F64(height) - 44.0
+      expect stall.width >= 260.0 and not tab.overflows_horizontally(css("html"))
+    }
+  }
+}
+
 test "random play breaks nothing" {
   set_time_limit(120s)
   open_stall().run_random_steps(60)
