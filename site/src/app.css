@@ -18,8 +18,11 @@ h1 { flex: 1; margin: 0; white-space: nowrap; font-size: 1.6rem; color: var(--cr
 .tool { font: bold 1.1rem var(--font-heading); width: 38px; height: 38px; padding: 0; color: var(--cream); background: none; border: 1px solid var(--edge); border-radius: 50% }
 .tool:hover { background: #ffffff12 }
 
+/* A finger on the stall aims, so even a short window has to leave some room to scroll by. */
 .stage {
   grid-area: stage;
+  justify-self: center;
+  width: min(100%, (100svh - 48px) * 1.225);
   position: relative;
   overflow: hidden;
   border-radius: 16px;

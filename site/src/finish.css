@@ -36,7 +36,7 @@ button { flex: none; height: 44px; color: var(--cream); background: #116f70; fon
 
 @keyframes flutter-down { to { top: 100%; transform: rotate3d(1, 2, 1, 900deg) } }
 
-@media (max-width: 860px) {
+@media (max-width: 860px), (max-height: 540px) {
   .finish { top: 5px; gap: 8px; padding: 4px 8px; border-width: 2px }
   .prize { width: 42px; height: 42px }
   h2 { font-size: 1rem }
