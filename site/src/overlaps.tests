@@ -1,8 +1,14 @@
 // What's drawn over what. These point at a place, and ask the browser what's on top there.
+import random { Rng }
 import test_tabs { BrowserTab, css }
 import ./aim { Aim }
+import ./dealer { Deal, deal }
+import ./flight { fly }
+import ./floor { Spot, resting_spot }
 import ./onlooker { Picture, Place }
 import ./player { open_stall, toss }
+import ./samples { random_aim }
+import ./vector { Vector }
 
 with test_tabs
 
@@ -18,4 +24,54 @@ test "a hoop that leans on the front of a bottle is drawn in front of it" {
   toss(tab, :red, Aim { direction: -68, arc: 50, strength: 30 })
   expect is_on_top(tab, :stall, Picture.stall.place(-352.0, 163.0, up: 13.0), ".lying")
   expect is_on_top(tab, :plan, Picture.plan.place(-352.0, 169.0), ".lying")
+}
+
+// A toss that leaves a hoop against a bottle. `way` leads from the hoop's center to where they
+// meet.
+data Lean { aim: Aim, center: Vector, way: Vector }
+
+fn random_lean(edit rng: Rng, dealt: Deal) -> Lean {
+  spots = dealt.puzzle.spots()
+  loop {
+    aim = random_aim(edit rng)
+    center =
+      Vector.at(resting_spot(fly(aim, dealt.breeze, spots).end(), spots) else panic("no room"))
+    for way in spots.map(spot => Vector.at(spot) - center) {
+      if (way.length() - 240.0).abs() < 46.5 { return Lean { aim, center, way } }
+    }
+  }
+}
+
+// Only a bottle that stands nearer to the player may hide a tube, and from above only a tick or a
+// cross may.
+fn what_may_show(picture: Picture, tube: Vector, bottles: [Spot]) -> Text {
+  if picture == :plan { return ":is(.lying, .mark)" }
+  nearer = bottles.filter(spot => F64(spot.y) < tube.y).map(spot => ", {picture.bottle(spot)}")
+  ":is(.lying{nearer.join("")})"
+}
+
+test "a hoop shows wherever it leans on a bottle, unless it's behind one" {
+  set_time_limit(120s)
+  for round in [1, 8, 221, 999] {
+    (tab, dealt) = (open_stall("/?round={round}"), deal(round))
+    tab.resize(2400, 1500)
+    var rng = random.new(round)
+    for _ in 0..3 {
+      lean = random_lean(edit rng, dealt)
+      toss(tab, :red, lean.aim)
+
+      // This takes the chalk off the floor, and the clock stands still.
+      tab.click("Blue hoop")
+      tab.click(css("#toss"))
+      for picture in Picture.all {
+        for (radius, up) in [(234.5, 7.0), (240.0, 13.0), (245.5, 7.0)] {
+          tube = lean.center + lean.way.with_length(radius)
+          shown = what_may_show(picture, tube, dealt.puzzle.spots())
+          expect is_on_top(tab, picture, picture.place(tube.x, tube.y, up: up), shown)
+        }
+      }
+
+      tab.click("Start over")
+    }
+  }
 }
