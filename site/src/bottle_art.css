@@ -1,4 +1,4 @@
-.bottle { --tint: #d9dde6 }
+.bottle, .foot { --tint: #d9dde6 }
 .is-satisfied { --tint: #a9f2cc; --mark: #0d8f52 }
 .is-wrong { --tint: #f7c3d0; --mark: #c81e55 }
 
@@ -8,7 +8,7 @@
 .gleam { fill: none; stroke: #fff; stroke-width: 6; stroke-linecap: round }
 .cap { fill: #9aa7ad; stroke: #0d0a12; stroke-width: 3 }
 .paper { fill: #14111c }
-.rim { stroke: var(--tint); stroke-width: 6 }
+.rim { fill: var(--tint) }
 
 .dot { fill: var(--hoop) }
 .no-hoop { fill: none; stroke: var(--cream); stroke-width: 5; stroke-linejoin: round }

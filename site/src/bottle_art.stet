@@ -6,16 +6,25 @@ import ./puzzle { Bottle, Verdict }
 import ./vector { Vector }
 import ./words { label_words }
 
+// The part that's no higher than a lying hoop, which hides it from the front.
+pub view BottleFoot(bottle: Bottle, verdict: Verdict) {
+  <g class="foot is-{verdict.name}" transform={Camera.front.placement(Vector.at(bottle.spot))}>
+    <ellipse class="shadow" cy="4" rx="45" ry="33"/>
+    <path class="glass" d="M 38 -20 V 0 A 38 28 0 0 1 -38 0 V -20"/>
+    <path class="paper" d="M 38 -20 V -8 A 38 26 0 0 1 -38 -8 V -20"/>
+  </g>
+}
+
+// The rest, which hides a hoop that lies behind it.
 pub view StandingBottle(bottle: Bottle, verdict: Verdict) {
   <g class="bottle is-{verdict.name}" transform={Camera.front.placement(Vector.at(bottle.spot))}>
     <title>"Wants {label_words(bottle.label)}"</title>
-    <ellipse class="shadow" cy="4" rx="45" ry="33"/>
     <path
       class="glass"
-      d="M -38 0 V -80 C -38 -108 -14 -108 -14 -130 V -152 H 14 V -130 C 14 -108 38 -108 38 -80 V 0 A 38 28 0 0 1 -38 0 Z"
+      d="M -38 -14 V -80 C -38 -108 -14 -108 -14 -130 V -152 H 14 V -130 C 14 -108 38 -108 38 -80 V -14"
     />
     <path class="gleam" d="M -29 -82 C -27 -102 -7 -104 -6 -128 V -140"/>
-    <path class="paper" d="M -38 -72 Q 0 -56 38 -72 V -8 A 38 26 0 0 1 -38 -8 Z"/>
+    <path class="paper" d="M -38 -72 Q 0 -56 38 -72 V -14 A 38 26 0 0 1 -38 -14 Z"/>
     <g transform="translate(0 -22)"><Dots label={bottle.label}/></g>
     <rect class="cap" x="-17" y="-162" width="34" height="17" rx="7"/>
     <g transform="translate(0 -100)"><Badge verdict={verdict}/></g>
@@ -24,7 +33,9 @@ pub view StandingBottle(bottle: Bottle, verdict: Verdict) {
 
 pub view BottleTop(bottle: Bottle, verdict: Verdict) {
   <g class="bottle is-{verdict.name}" transform={Camera.above.placement(Vector.at(bottle.spot))}>
-    <circle class="paper rim" r={bottle_radius}/>
+    // The rim is a disc, since half of a stroke would lie outside the bottle.
+    <circle class="rim" r={bottle_radius}/>
+    <circle class="paper" r={bottle_radius - 5}/>
     <Dots label={bottle.label}/>
     <g transform="translate(40 -40) scale(1.2)"><Badge verdict={verdict}/></g>
   </g>

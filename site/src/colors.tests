@@ -99,8 +99,11 @@ test "a tick is on green and a cross is on red, and both show" {
   }
 }
 
-// Half of the line lies outside the bottle, so a thicker one would cover a hoop that leans there.
-test "a bottle's outline in the plan is much thinner than a hoop" {
-  width = style(open_stall(), bottles_sheet, ".rim", "stroke-width").to_float()
-  expect width is some(millimeters) and millimeters <= 6.0
+// Half of the line would lie outside the bottle, and cover a hoop that leans there.
+test "a bottle in the plan has no line around it" {
+  tab = open_stall()
+  expect tab.count(css("#plan .rim")) == 9
+  for (selector, _) in settings(bottles_sheet, "stroke") {
+    expect tab.count(css("#plan .rim:is({selector})")) == 0
+  }
 }

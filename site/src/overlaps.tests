@@ -17,11 +17,18 @@ fn is_on_top(tab: BrowserTab, picture: Picture, place: Place, selector: Str) -> 
   tab.count(css("{selector}:hover")) > 0
 }
 
+// The chalk is see-through, but catches the pointer. It goes while a hoop is in the air.
+fn put_away_chalk(tab: BrowserTab) {
+  tab.click("Blue hoop")
+  tab.click(css("#toss"))
+}
+
 // The hoop stops at (-348, 403), with the bottle at (-352, 209) against its near side.
 test "a hoop that leans on the front of a bottle is drawn in front of it" {
   tab = open_stall()
   tab.resize(2400, 1500)
   toss(tab, :red, Aim { direction: -68, arc: 50, strength: 30 })
+  put_away_chalk(tab)
   expect is_on_top(tab, :stall, Picture.stall.place(-352.0, 163.0, up: 13.0), ".lying")
   expect is_on_top(tab, :plan, Picture.plan.place(-352.0, 169.0), ".lying")
 }
@@ -59,10 +66,7 @@ test "a hoop shows wherever it leans on a bottle, unless it's behind one" {
     for _ in 0..3 {
       lean = random_lean(edit rng, dealt)
       toss(tab, :red, lean.aim)
-
-      // This takes the chalk off the floor, and the clock stands still.
-      tab.click("Blue hoop")
-      tab.click(css("#toss"))
+      put_away_chalk(tab)
       for picture in Picture.all {
         for (radius, up) in [(234.5, 7.0), (240.0, 13.0), (245.5, 7.0)] {
           tube = lean.center + lean.way.with_length(radius)

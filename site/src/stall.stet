@@ -1,7 +1,7 @@
 // The stall as the player sees it, from the counter.
 import ./aim { hand }
 import ./aiming { AimingPicture }
-import ./bottle_art { StandingBottle }
+import ./bottle_art { BottleFoot, StandingBottle }
 import ./flight { Pose }
 import ./hoop_art { ArcDots, ChalkRing, Hints, HoopShadow, HoopSlice, LyingHoops }
 import ./play { Airborne }
@@ -31,6 +31,9 @@ pub view Stall() {
     if not play.is_won { <PrizeShelf within_reach={play.prize_within_reach}/> }
     <Regions camera={:front} game={play.game}/>
     <Hints camera={:front} game={play.game}/>
+    for index, bottle in play.game.puzzle.bottles key index {
+      <BottleFoot bottle={bottle} verdict={bottle.verdict(play.game.lying)}/>
+    }
     <LyingHoops camera={:front} lying={play.game.lying}/>
     if play.can_toss {
       <ChalkRing camera={:front} hoop={play.chosen} aim={play.aim}/>
