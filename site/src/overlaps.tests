@@ -79,3 +79,15 @@ test "a hoop shows wherever it leans on a bottle, unless it's behind one" {
     }
   }
 }
+
+// The bottle at (-37, 877) wears a blue dot and no other.
+test "a bottle's only dot isn't hidden by the cap in front of it" {
+  tab = open_stall("/?round=221")
+  put_away_chalk(tab)
+  expect is_on_top(
+    tab,
+    :stall,
+    Picture.stall.place(-37.0 + 17.0, 877.0, up: 13.0),
+    ".dot.hoop-blue",
+  )
+}
