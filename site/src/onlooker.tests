@@ -23,12 +23,14 @@ pub fn Picture.place(self, across: F64, back: F64, up: F64 = 0.0) -> Place {
 
 pub fn Picture.foot(self, spot: Spot) -> Place { @place(F64(spot.x), F64(spot.y)) }
 
-// A selector for the bottle that's drawn at this spot, at the right size.
-pub fn Picture.bottle(self, spot: Spot) -> Text {
+// A selector for whatever is drawn at this spot, at the right size.
+pub fn Picture.placed_at(self, spot: Spot) -> Text {
   (foot, scale) = (@foot(spot), @scale(F64(spot.y)))
   transform = "translate({foot.x.to_fixed(1)} {foot.y.to_fixed(1)}) scale({scale.to_fixed(3)})"
-  "#{@name} > .bottle[transform='{transform}']"
+  "[transform='{transform}']"
 }
+
+pub fn Picture.bottle(self, spot: Spot) -> Text { "#{@name} > .bottle{@placed_at(spot)}" }
 
 pub fn attribute(tab: BrowserTab, selector: Str, name: Str) -> Text {
   tab.attribute(css(selector), name) else panic("{selector} has no {name}")

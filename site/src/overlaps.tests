@@ -2,7 +2,7 @@
 import random { Rng }
 import test_tabs { BrowserTab, css }
 import ./aim { Aim }
-import ./dealer { Deal, deal }
+import ./dealer { Deal, Round, deal }
 import ./flight { fly }
 import ./floor { Spot, resting_spot }
 import ./onlooker { Picture, Place }
@@ -90,4 +90,24 @@ test "a bottle's only dot isn't hidden by the cap in front of it" {
     Picture.stall.place(-37.0 + 17.0, 877.0, up: 13.0),
     ".dot.hoop-blue",
   )
+}
+
+// An empty corner says as much as a dot does, so this looks at all three corners of each label.
+test "every label shows, whatever stands in front of it" {
+  set_time_limit(120s)
+  var rng = random.new(1)
+  most_crowded: List<Round> = [26, 651, 895]
+  for round in most_crowded
+      + List.filled_by(7, _ => Round.of(1 + rng.below(999)) else panic("it's a round")) {
+    tab = open_stall("/?round={round}")
+    put_away_chalk(tab)
+    for spot in deal(round).puzzle.spots() {
+      for (right, up) in [(0.0, 46.0), (-17.0, 3.0), (17.0, 3.0)] {
+        corner = Picture.stall.place(F64(spot.x) + right, F64(spot.y), up: up)
+        expect is_on_top(tab, :stall, corner, "#stall > {Picture.stall.placed_at(spot)}")
+      }
+    }
+
+    tab.close()
+  }
 }
