@@ -13,11 +13,11 @@ test "nine bottles wear the dots of their labels" {
   expect tab.count(css("#stall .bottle")) == 9
   bottles = deal(1).puzzle.bottles
   for hoop in Hoop.all {
-    expect tab.count(css("#stall .dot.hoop-{hoop.name}"))
+    expect tab.count(css("#stall .bottle .dot.hoop-{hoop.name}"))
       == bottles.count(each => each.label.has(hoop))
   }
 
-  expect tab.count(css("#stall .no-hoop")) == bottles.count(each => each.label.is_blank())
+  expect tab.count(css("#stall .bottle .no-hoop")) == bottles.count(each => each.label.is_blank())
 }
 
 test "each hoop keeps its own direction, arc and strength" {

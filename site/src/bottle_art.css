@@ -8,6 +8,7 @@
 .gleam { fill: none; stroke: #fff; stroke-width: 6; stroke-linecap: round }
 .cap { fill: #9aa7ad; stroke: #0d0a12; stroke-width: 3 }
 .paper { fill: #14111c }
+.through-glass .paper { opacity: 0.6 }
 .rim { fill: var(--tint) }
 
 .dot { fill: var(--hoop) }

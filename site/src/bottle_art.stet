@@ -1,6 +1,6 @@
 // A bottle from the front and from above.
 import ./camera { Camera }
-import ./floor { bottle_radius }
+import ./floor { Spot, bottle_radius }
 import ./hoops { Hoop, Label }
 import ./puzzle { Bottle, Verdict }
 import ./vector { Vector }
@@ -24,10 +24,32 @@ pub view StandingBottle(bottle: Bottle, verdict: Verdict) {
       d="M -38 -14 V -80 C -38 -108 -14 -108 -14 -130 V -152 H 14 V -130 C 14 -108 38 -108 38 -80 V -14"
     />
     <path class="gleam" d="M -29 -82 C -27 -102 -7 -104 -6 -128 V -140"/>
-    <path class="paper" d="M -38 -72 Q 0 -56 38 -72 V -14 A 38 26 0 0 1 -38 -14 Z"/>
-    <g transform="translate(0 -22)"><Dots label={bottle.label}/></g>
+    <Paper label={bottle.label}/>
     <rect class="cap" x="-17" y="-162" width="34" height="17" rx="7"/>
     <g transform="translate(0 -100)"><Badge verdict={verdict}/></g>
+  </g>
+}
+
+view Paper(label: Label) {
+  <path class="paper" d="M -38 -72 Q 0 -56 38 -72 V -14 A 38 26 0 0 1 -38 -14 Z"/>
+  <g transform="translate(0 -22)"><Dots label={label}/></g>
+}
+
+// Whether one bottle's cap or neck is drawn over the dots of another that stands behind it. With
+// its outline, a cap reaches 19 to each side and 164 up. The dots reach 33 to each side and 4 down.
+pub fn covers_dots(near: Spot, far: Spot) -> Bool {
+  (front, back) = (Vector.at(near), Vector.at(far))
+  (front_foot, back_foot) = (Camera.front.project(front), Camera.front.project(back))
+  (front_scale, back_scale) = (Camera.front.scale_at(front), Camera.front.scale_at(back))
+  (front_foot.x - back_foot.x).abs() < 19.0 * front_scale + 33.0 * back_scale
+    and front_foot.y - 164.0 * front_scale < back_foot.y + 4.0 * back_scale
+}
+
+// A label that's drawn again over a cap, so that it shows through.
+pub view LabelThroughGlass(bottle: Bottle) {
+  <g class="through-glass" transform={Camera.front.placement(Vector.at(bottle.spot))}>
+    <title>"Wants {label_words(bottle.label)}"</title>
+    <Paper label={bottle.label}/>
   </g>
 }
 

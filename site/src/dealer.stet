@@ -102,6 +102,7 @@ fn gap(bottle: Spot, hoops: Arrangement) -> F64 {
 }
 
 // Bottles need more room front to back than side to side, or one would hide the label behind it.
+// At the back of the stall this still lets a cap overlap a label, which the picture allows for.
 fn is_crowding(a: Spot, b: Spot) -> Bool { (a.x - b.x).abs() < 105 and (a.y - b.y).abs() < 200 }
 
 fn is_worth_playing(puzzle: Puzzle, level: Level) -> Bool {

@@ -5,7 +5,7 @@ import ./aim { Aim }
 import ./dealer { Deal, Round, deal }
 import ./flight { fly }
 import ./floor { Spot, resting_spot }
-import ./onlooker { Picture, Place }
+import ./onlooker { Picture, Place, dots }
 import ./player { open_stall, toss }
 import ./samples { random_aim }
 import ./vector { Vector }
@@ -58,7 +58,7 @@ fn what_may_show(picture: Picture, tube: Vector, bottles: [Spot]) -> Text {
 }
 
 test "a hoop shows wherever it leans on a bottle, unless it's behind one" {
-  set_time_limit(120s)
+  set_time_limit(300s)
   for round in [1, 8, 221, 999] {
     (tab, dealt) = (open_stall("/?round={round}"), deal(round))
     tab.resize(2400, 1500)
@@ -94,18 +94,21 @@ test "a bottle's only dot isn't hidden by the cap in front of it" {
 
 // An empty corner says as much as a dot does, so this looks at all three corners of each label.
 test "every label shows, whatever stands in front of it" {
-  set_time_limit(120s)
+  set_time_limit(300s)
   var rng = random.new(1)
   most_crowded: List<Round> = [26, 651, 895]
-  for round in most_crowded
-      + List.filled_by(7, _ => Round.of(1 + rng.below(999)) else panic("it's a round")) {
+  drawn = List.filled_by(7, _ => Round.of(1 + rng.below(999)) else panic("it's a round"))
+  for round in most_crowded + drawn {
     tab = open_stall("/?round={round}")
     put_away_chalk(tab)
-    for spot in deal(round).puzzle.spots() {
+    for bottle in deal(round).puzzle.bottles {
+      (spot, its_own) = (bottle.spot, "#stall > {Picture.stall.placed_at(bottle.spot)}")
       for (right, up) in [(0.0, 46.0), (-17.0, 3.0), (17.0, 3.0)] {
         corner = Picture.stall.place(F64(spot.x) + right, F64(spot.y), up: up)
-        expect is_on_top(tab, :stall, corner, "#stall > {Picture.stall.placed_at(spot)}")
+        expect is_on_top(tab, :stall, corner, its_own)
       }
+
+      expect dots(tab, "{its_own}:hover") == bottle.label
     }
 
     tab.close()

@@ -1,7 +1,7 @@
 // The stall as the player sees it, from the counter.
 import ./aim { hand }
 import ./aiming { AimingPicture }
-import ./bottle_art { BottleFoot, StandingBottle }
+import ./bottle_art { BottleFoot, LabelThroughGlass, StandingBottle, covers_dots }
 import ./flight { Pose }
 import ./hoop_art { ArcDots, ChalkRing, Hints, HoopShadow, HoopSlice, LyingHoops }
 import ./play { Airborne }
@@ -65,6 +65,9 @@ view BottlesAndHoop() {
     }
     if @bottles.get(index) is some(bottle) {
       <StandingBottle bottle={bottle} verdict={bottle.verdict(play.game.lying)}/>
+      for behind in @bottles[..index] key behind.spot {
+        if covers_dots(bottle.spot, behind.spot) { <LabelThroughGlass bottle={behind}/> }
+      }
     }
   }
 }
