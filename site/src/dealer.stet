@@ -30,10 +30,19 @@ table level_of(round: Round) -> Level {
 pub fn deal(round: Round) -> Deal {
   var rng = random.new(round)
   level = level_of(round)
-  breeze = if rng.chance(0.5) { level.gust } else { -level.gust }
+  breeze = if rng.float() < 0.5 { level.gust } else { -level.gust }
   loop {
     if try_deal(edit rng, level, breeze) is some(dealt) { return dealt }
   }
+}
+
+// Stet promises the same numbers in later releases from `below`, `float` and `shuffle`, but not
+// from its own `between` or `chance`.
+fn between(edit rng: Rng, low: Int, high: Int) -> Int {
+  require low <= high
+  claim low <= result <= high
+
+  low + rng.below(high - low + 1)
 }
 
 fn try_deal(edit rng: Rng, level: Level, breeze: Breeze) -> Deal? {
@@ -48,13 +57,13 @@ fn try_deal(edit rng: Rng, level: Level, breeze: Breeze) -> Deal? {
 
 // Picks three lobs around a common middle, so that the hoops tend to overlap.
 fn choose_aims(edit rng: Rng) -> List<Aim> {
-  middle = Vector { x: F64(rng.between(-170, 170)), y: F64(rng.between(480, 640)) }
+  middle = Vector { x: F64(between(edit rng, -170, 170)), y: F64(between(edit rng, 480, 640)) }
   first_degrees = rng.below(360)
   var aims = List<Aim>()
   for third in 0..3 {
-    angle = F64(first_degrees + 120 * third + rng.between(-30, 30)).to_radians()
-    way = Vector { x: angle.cos(), y: angle.sin() } * F64(rng.between(130, 210))
-    aims.push(Aim { arc: rng.between(68, 73) }.toward(middle + way))
+    angle = F64(first_degrees + 120 * third + between(edit rng, -30, 30)).to_radians()
+    way = Vector { x: angle.cos(), y: angle.sin() } * F64(between(edit rng, 130, 210))
+    aims.push(Aim { arc: between(edit rng, 68, 73) }.toward(middle + way))
   }
 
   rng.shuffle(edit aims)
@@ -75,8 +84,8 @@ fn stand_bottles(edit rng: Rng, level: Level, hoops: Arrangement) -> List<Spot>?
   var spots = List<Spot>()
   for _ in 0..1500 {
     spot = Spot {
-      x: rng.between(70 - half_width, half_width - 70),
-      y: rng.between(130, depth - 70),
+      x: between(edit rng, 70 - half_width, half_width - 70),
+      y: between(edit rng, 130, depth - 70),
     }
 
     if not (level.least_gap <= gap(spot, hoops) <= level.most_gap) { continue }
