@@ -7,6 +7,7 @@ test "every round is dealt, and the stallholder's three tosses win it" {
     dealt = deal(round)
     var game = Game(dealt.puzzle)
     for index, hoop in Hoop.all {
+      game.launch(hoop)
       game.land(hoop, fly(dealt.aims[index], dealt.breeze, dealt.puzzle.spots()).end())
     }
 

@@ -8,7 +8,10 @@ pub type Game {
   pub readonly lying: Arrangement,
   pub readonly tosses: Int,
   pub readonly hinted: Set<Hoop> = Set(),
+  pub readonly in_air: Hoop? = none,
 }
+  // Every hoop that has left the hand has been counted, and so has every hint.
+  claim @tosses >= @hinted.size + tossed_count(@lying, @in_air)
   // No hoop rests passing through a bottle, whatever its flight did.
   claim every hoop: Hoop {
     if @lying.spot(hoop) is some(center) {
@@ -21,9 +24,13 @@ pub type Game {
     if @lying.spot(hoop) is some(center) { is_within_walls(center) }
   }
 
+spec fn tossed_count(lying: Arrangement, in_air: Hoop?) -> Int {
+  [Hoop.red, Hoop.yellow, Hoop.blue].count(hoop => lying.spot(hoop) is not none or in_air == hoop)
+}
+
 pub fn Game.new(take puzzle: Puzzle) -> Game {
   claim result.puzzle == old puzzle and result.tosses == 0 and result.hinted.is_empty()
-  claim every hoop: Hoop { result.lying.spot(hoop) is none }
+  claim result.in_air is none and (every hoop: Hoop { result.lying.spot(hoop) is none })
 
   Game { puzzle, lying: Arrangement {}, tosses: 0 }
 }
@@ -35,14 +42,17 @@ pub fn Game.launch(edit self, hoop: Hoop) {
     other == hoop or @lying.spot(other) == old @lying.spot(other)
   }
 
-  claim identical(self, Game { ..old self, lying: @lying, tosses: @tosses })
+  claim identical(self, Game { ..old self, lying: @lying, tosses: @tosses, in_air: hoop })
 
   @lying.put(hoop, none)
+  @in_air = hoop
   @tosses += 1
 }
 
 // Lays the hoop at the spot, or as near as it can lie.
 pub fn Game.land(edit self, hoop: Hoop, spot: Spot) {
+  require @in_air == hoop
+
   claim if can_rest(spot, @puzzle.spots()) { @lying.spot(hoop) == spot }
 
   // A hoop is never lost, and never carried past a place where it could have lain.
@@ -53,12 +63,13 @@ pub fn Game.land(edit self, hoop: Hoop, spot: Spot) {
     }
   }
 
-  claim identical(self, Game { ..old self, lying: @lying })
+  claim identical(self, Game { ..old self, lying: @lying, in_air: none })
   claim every other: Hoop {
     other == hoop or @lying.spot(other) == old @lying.spot(other)
   }
 
   @lying.put(hoop, resting_spot(spot, @puzzle.spots()))
+  @in_air = none
 }
 
 // A hint stays on the floor until its hoop has been placed well.
@@ -84,7 +95,7 @@ pub fn Game.buy_hint(edit self, hoop: Hoop) {
     other == hoop or @hinted.has(other) == (old @hinted).has(other)
   }
 
-  claim identical(@puzzle, old @puzzle)
+  claim identical(@puzzle, old @puzzle) and @in_air == old @in_air
 
   if not @has_hint_to_sell(hoop) { return }
   @hinted.add(hoop)
@@ -106,6 +117,9 @@ pub fn Game.is_won(self) -> Bool {
   }
 
   claim if @lying == @puzzle.answer { result }
+
+  // No prize comes cheap: each hoop was tossed, and each hint was paid for.
+  claim if result { @tosses >= 3 + @hinted.size }
 
   @satisfied_count() == bottle_count
 }

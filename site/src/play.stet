@@ -41,6 +41,9 @@ pub live prize_within_reach =
 tested claim @game.puzzle == @dealt.puzzle
 tested claim if @airborne is some(flying) { @game.lying.spot(flying.hoop) is none }
 
+// The hoop that's drawn in the air is the one that the game has counted, and is waiting for.
+tested claim @airborne?.hoop == @game.in_air
+
 fn round_in_address() -> Round? { Round.of(try (try router.query("round")).to_int()) }
 
 pub fn open_round(number: Round) {

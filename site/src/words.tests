@@ -15,6 +15,7 @@ test breeze_words {
 
 fn report_for_red(spot: Spot, aim: Aim, in_the_way: [Spot]) -> Text {
   var game = Game(sample_puzzle())
+  game.launch(:red)
   game.land(:red, spot)
   toss_report(:red, flight.fly(aim, 0, in_the_way), game)
 }
