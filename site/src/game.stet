@@ -185,7 +185,7 @@ pub fn Game.best_finish(self) -> Int {
   @tosses + Hoop.all.count(hoop => not @is_placed_well(hoop))
 }
 
-// The two main rules as a player would judge them, with a ruler and without the helpers that the
+// The main rules as a player would judge them, with a ruler and without the helpers that the
 // game itself uses. A bottle is 38 mm in radius, and a hoop's tube lies from 233 to 247 mm out.
 pub proof fn rules_hold_on_the_floor(game: Game, bottle: Bottle, hoop: Hoop, point: Spot) {
   require game.puzzle.bottles.has(bottle)
@@ -202,6 +202,34 @@ pub proof fn rules_hold_on_the_floor(game: Game, bottle: Bottle, hoop: Hoop, poi
   if game.lying.spot(hoop) is some(center) and square_between(point, bottle.spot) <= 38 * 38 {
     floor.tube_touches_no_part_of_a_bottle(center, bottle.spot, point)
   }
+}
+
+// In the same way, a hoop lies wholly on the floor, which is 1280 mm across and 1100 deep.
+pub proof fn hoops_lie_within_the_walls(game: Game, hoop: Hoop) {
+  claim if game.lying.spot(hoop) is some(center) { is_on_floor(center) }
+}
+
+// And the labels are those of three hoops that are on the floor and clear of every bottle.
+pub proof fn labels_come_from_real_hoops(puzzle: Puzzle, bottle: Bottle) {
+  require puzzle.bottles.has(bottle)
+
+  claim is_real(puzzle.answer.red, bottle.spot, bottle.label.red)
+  claim is_real(puzzle.answer.yellow, bottle.spot, bottle.label.yellow)
+  claim is_real(puzzle.answer.blue, bottle.spot, bottle.label.blue)
+  claim any other in puzzle.bottles {
+    not (other.label.red or other.label.yellow or other.label.blue)
+  }
+}
+
+spec fn is_on_floor(hoop: Spot) -> Bool {
+  -640 <= hoop.x - 247 and hoop.x + 247 <= 640 and 0 <= hoop.y - 247 and hoop.y + 247 <= 1100
+}
+
+spec fn is_real(hoop: Spot?, bottle: Spot, has_dot: Bool) -> Bool {
+  center = hoop else return false
+  square = square_between(center, bottle)
+  is_on_floor(center)
+    and (if has_dot { square < (233 - 38) * (233 - 38) } else { square > (247 + 38) * (247 + 38) })
 }
 
 spec fn is_ringed(hoop: Spot?, bottle: Spot) -> Bool {
