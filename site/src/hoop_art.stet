@@ -63,7 +63,7 @@ pub view ChalkRing(camera: Camera, hoop: Hoop, aim: Aim) {
 pub view Hints(camera: Camera, game: Game) {
   for hoop in Hoop.all {
     if not game.shows_hint(hoop) { continue }
-    center = Vector.at(game.puzzle.answer.spot(hoop) else continue)
+    center = Vector.at(game.puzzle.answer.spot(hoop) else panic("an answer has every hoop"))
     <path class="hint hoop-{hoop.name}" d={camera.circle(center, radius)}/>
   }
 }

@@ -37,7 +37,8 @@ pub fn bottle_words(bottle: Bottle, lying: Arrangement) -> Text {
 }
 
 pub fn toss_report(hoop: Hoop, flight: Flight, game: Game) -> Text {
-  if game.lying.spot(hoop) is none { return "{hoop.title} found nowhere to lie, and is back." }
+  require game.lying.spot(hoop) is not none
+
   if game.is_won() {
     return "{hoop.title} {flight_words(flight)}, and every bottle is satisfied!"
   }
