@@ -1,3 +1,4 @@
+import fnv
 import random
 import ./dealer { Round, deal }
 import ./samples
@@ -131,4 +132,24 @@ test "a hoop that lands on three necks at once doesn't jump" {
 test "a hoop that rattles on three bottles' shoulders springs free" {
   expect_good_flight_in(118, Aim { direction: -12, arc: 74, strength: 100 })
   expect_good_flight_in(926, Aim { direction: -42, arc: 75, strength: 79 })
+}
+
+// A player who has learned a toss expects it to land the same way on every visit. So if this fails,
+// don't paste in the new sum: undo whatever moved the hoops.
+test "tosses land where they always have" {
+  set_time_limit(120s)
+  var ends = ""
+  for round in 1..=9 {
+    dealt = deal(round)
+    for direction in -80..=80 by 20 {
+      for arc in 30..=75 by 15 {
+        for strength in 0..=100 by 20 {
+          end = fly(Aim { direction, arc, strength }, dealt.breeze, dealt.puzzle.spots()).end()
+          ends.add("({end.x}, {end.y})")
+        }
+      }
+    }
+  }
+
+  expect fnv.hash_32(ends) == 1845067569
 }
