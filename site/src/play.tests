@@ -1,5 +1,6 @@
 import test_tabs { becomes_true, css, wait }
-import ./player { open_stall, readings, tally, toss, toss_well, wild_aim, win }
+import ./aim { Aim }
+import ./player { message, open_stall, readings, tally, toss, toss_well, wild_aim, win }
 
 with test_tabs
 
@@ -65,4 +66,21 @@ test "leaving the round stops the stallholder" {
   tab.click("Round 3")
   wait(10s)
   expect tally(tab)[1] == "0" and tab.count(css(".lying")) == 0 and tab.is_enabled("Toss red")
+}
+
+fn report_of_red(round: Int, direction: Int, arc: Int, strength: Int) -> Text {
+  tab = open_stall("/?round={round}")
+  toss(tab, :red, Aim { direction, arc, strength })
+  message(tab)
+}
+
+test "the report names the wall that the hoop hit" {
+  expect report_of_red(7, 0, 75, 100).starts_with("Red bounced off the back wall.")
+  expect report_of_red(5, 0, 65, 0).starts_with("Red bounced off the counter.")
+  expect report_of_red(1, 60, 68, 93).starts_with("Red bounced off the side.")
+}
+
+test "of two walls, the report names the one that the hoop hit first" {
+  expect report_of_red(2, 44, 75, 100).starts_with("Red bounced off the side.")
+  expect report_of_red(4, 32, 75, 100).starts_with("Red bounced off the back wall.")
 }
