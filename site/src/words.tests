@@ -1,5 +1,8 @@
+import random
+import ./dealer { deal }
 import ./floor { Spot }
-import ./samples { red_spot, sample_puzzle, yellow_spot }
+import ./samples { random_aim, red_spot, sample_puzzle, yellow_spot }
+import ./vector { Vector }
 
 expect label_words(Label {}) == "no hoop"
 expect label_words(Label { yellow: true }) == "yellow only"
@@ -38,6 +41,57 @@ test "a report tells a bottle's body from the wall, and both from getting stuck"
   pair = [Spot { x: -205, y: 460 }, Spot { x: 205, y: 460 }]
   expect report_for_red(red_spot, Aim { arc: 75, strength: 30 }, pair)
     .starts_with("Red got stuck, and sprang free.")
+}
+
+// The walls that a hoop is against, by a ruler: it reaches 247 mm from its center, on a floor
+// that's 1280 mm across and 1100 deep. In a corner there are two.
+fn walls_beside(center: Vector) -> List<Text> {
+  gaps: List<(Text, F64)> = [
+    ("side", 640.0 - center.x.abs()),
+    ("back wall", 1100.0 - center.y),
+    ("counter", center.y),
+  ]
+  gaps.filter(((_, gap)) => gap < 247.1).map(((wall, _)) => wall)
+}
+
+// The words that would be true of a flight. There are none if it hit only the floor.
+fn true_words(flight: Flight) -> List<Text> {
+  hits = flight.knocks.filter(knock => knock.surface != :ground)
+  if flight.was_wedged { return ["got stuck, and sprang free"] }
+  if hits.any(hit => hit.surface is :neck(_)) { return ["clipped a neck"] }
+  if hits.any(hit => hit.surface is :body(_)) { return ["bounced off a bottle"] }
+  first = hits.min_by(hit => hit.seconds) else return []
+
+  // A knock is timed from the start of its step, which lasts 2.5 ms.
+  walls = walls_beside(flight.pose_at(first.seconds + 0.0025).center)
+  expect not walls.is_empty()
+  walls.map(wall => "bounced off the {wall}")
+}
+
+test "whatever a report says that a hoop hit is what it hit, and of the walls it's the first" {
+  set_time_limit(120s)
+  var rng = random.new(1), heard = Set<Text>()
+  for round in 1..=20 {
+    dealt = deal(round)
+    for _ in 0..100 {
+      aim = random_aim(edit rng)
+
+      // With no bottles in the way, far more tosses reach two walls.
+      for bottles in [dealt.puzzle.spots(), []] {
+        flown = flight.fly(aim, dealt.breeze, bottles)
+        (said, truths) = (flight_words(flown), true_words(flown))
+        if truths.is_empty() {
+          expect said is "skidded to a stop" | "dropped cleanly"
+        } else {
+          expect truths.has(said)
+        }
+
+        heard.add(said)
+      }
+    }
+  }
+
+  expect heard.size == 8
 }
 
 expect slip_words(Slips { missed: 1, caught: 0 }) == "It missed 1 bottle with its dot."
