@@ -9,19 +9,25 @@ const neck_radius = 14.0
 
 pub const counter_height = 30.0
 
+pub table Wall | title: Str {
+  side | "side"
+  back | "back wall"
+  counter | "counter"
+}
+
 // A neck or a body has the index of its bottle.
-pub type Surface = ground | wall | neck(Int) | body(Int)
+pub type Surface = ground | wall(Wall) | neck(Int) | body(Int)
 
 pub table Surface.bounciness(self) -> F64 {
   :ground  => 0.3
-  :wall    => 0.2
+  :wall(_) => 0.2
   :neck(_) => 0.5
   :body(_) => 0.35
 }
 
 pub table Surface.friction(self) -> F64 {
   :ground => 0.27
-  :wall   => 0.2
+  :wall(_) => 0.2
   else    => 0.06
 }
 
@@ -45,14 +51,14 @@ fn stall_contacts(center: Vector) -> List<Contact> {
   reach = F64(hoop_reach)
   [
     Contact { surface: :ground, normal: Vector { z: 1.0 }, overlap: F64(tube_radius) - center.z },
-    wall_contact(Vector { x: -center.x.sign() }, center.x.abs() + reach - F64(half_width)),
-    wall_contact(Vector { y: -1.0 }, center.y + reach - F64(depth)),
+    wall_contact(:side, Vector { x: -center.x.sign() }, center.x.abs() + reach - F64(half_width)),
+    wall_contact(:back, Vector { y: -1.0 }, center.y + reach - F64(depth)),
     counter_contact(center),
   ].filter(contact => contact.overlap > 0.0)
 }
 
-fn wall_contact(normal: Vector, overlap: F64) -> Contact {
-  Contact { surface: :wall, normal, overlap, offset: normal * -F64(hoop_radius) }
+fn wall_contact(wall: Wall, normal: Vector, overlap: F64) -> Contact {
+  Contact { surface: :wall(wall), normal, overlap, offset: normal * -F64(hoop_radius) }
 }
 
 // The counter is a low step along the front, which the near side of the hoop can catch on.
@@ -61,7 +67,7 @@ fn counter_contact(center: Vector) -> Contact {
   rim = center + offset
   gap = Vector { y: max(rim.y, 0.0), z: max(rim.z - counter_height, 0.0) }
   normal = if gap == Vector {} { Vector { z: 1.0 } } else { gap.with_length(1.0) }
-  Contact { surface: :wall, normal, overlap: F64(tube_radius) - gap.length(), offset }
+  Contact { surface: :wall(:counter), normal, overlap: F64(tube_radius) - gap.length(), offset }
 }
 
 fn rod_contact(surface: Surface, center: Vector, foot: Spot, radius: F64, height: F64) -> Contact {

@@ -25,7 +25,7 @@ pub fn knock(hit: Knock) {
     :neck(bottle) => tone(bottle_notes[bottle], volume, 0.5)
     :body(bottle) => tone(bottle_notes[bottle] / 2.0, volume, 0.25)
     :ground => tone(170.0, volume * 1.5, 0.1)
-    :wall => tone(110.0, volume * 1.5, 0.14)
+    :wall(_) => tone(110.0, volume * 1.5, 0.14)
   }
 }
 

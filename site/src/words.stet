@@ -46,11 +46,14 @@ pub fn toss_report(hoop: Hoop, flight: Flight, game: Game) -> Text {
   "{hoop.title} {flight_words(flight)}. {slip_words(game.slips(hoop))}"
 }
 
-fn flight_words(flight: Flight) -> Str {
+fn flight_words(flight: Flight) -> Text {
   if flight.was_wedged { return "got stuck, and sprang free" }
   if flight.knocks.any(knock => knock.surface is :neck(_)) { return "clipped a neck" }
   if flight.knocks.any(knock => knock.surface is :body(_)) { return "bounced off a bottle" }
-  if flight.knocks.any(knock => knock.surface is :wall) { return "bounced off the side" }
+  for knock in flight.knocks {
+    if knock.surface is :wall(wall) { return "bounced off the {wall.title}" }
+  }
+
   if flight.skid() > 60.0 { "skidded to a stop" } else { "dropped cleanly" }
 }
 

@@ -37,7 +37,7 @@ test "a report tells a bottle's body from the wall, and both from getting stuck"
   expect report_for_red(red_spot, skid, [Spot { x: 0, y: 900 }])
     .starts_with("Red bounced off a bottle.")
   expect report_for_red(red_spot, Aim { ..skid, strength: 80 }, [])
-    .starts_with("Red bounced off the side.")
+    .starts_with("Red bounced off the back wall.")
   pair = [Spot { x: -205, y: 460 }, Spot { x: 205, y: 460 }]
   expect report_for_red(red_spot, Aim { arc: 75, strength: 30 }, pair)
     .starts_with("Red got stuck, and sprang free.")
