@@ -1,4 +1,4 @@
-import test_tabs { BrowserTab, css, wait }
+import test_tabs { BrowserTab, becomes_true, css, wait }
 import ./dealer { deal }
 import ./player { message, open_stall, set_aim, toss, toss_well, wait_for_landing, wild_aim, win }
 
@@ -30,6 +30,18 @@ test "prizes fade from the shelf once they're out of reach, and not before" {
   expect on_offer(tab) == ["7 or more"]
   win(tab)
   expect tab.is_visible("7 tosses win the lollipop.")
+}
+
+test "all three prizes are dimmed while the stallholder plays" {
+  tab = open_stall()
+  tab.click("Show me")
+  for hoop in ["Red", "Yellow", "Blue"] {
+    expect becomes_true(10s, () => message(tab) == "{hoop} is in the air…")
+    expect tab.count(css(".offer.gone")) == 3
+  }
+
+  tab.click("Start over")
+  expect on_offer(tab) == ["3 tosses", "4 to 6", "7 or more"]
 }
 
 test "each prize is drawn as itself, over its own terms" {
