@@ -6,7 +6,7 @@ import ./dealer { Round, deal }
 import ./flight { Flight, Pose, fly }
 import ./game { Game }
 import ./hoops { Hoop }
-import ./prizes { Scores, prize_for }
+import ./prizes { Prize, Scores, prize_for }
 import ./sound
 import ./words
 
@@ -34,8 +34,11 @@ pub live can_toss = @airborne is none and not @is_won and not @is_shown
 pub live can_hint = @can_toss and @game.has_hint_to_sell(@chosen)
 
 // A hoop in the air has been counted already, and may yet land well.
-pub live prize_within_reach =
+pub live prize_within_reach: Prize? = if @is_shown {
+  none
+} else {
   prize_for(@game.best_finish() - (if @airborne is none { 0 } else { 1 }))
+}
 
 // The game is always of the round that was dealt, and a hoop is never both in the air and down.
 tested claim @game.puzzle == @dealt.puzzle
