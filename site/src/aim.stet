@@ -1,4 +1,5 @@
 // The three things that a player sets, and the curve that they'd give in still air.
+import json { Json }
 import ./floor { tube_radius }
 import ./vector { Vector }
 
@@ -23,6 +24,7 @@ pub type Strength = Int where 0 <= it <= 100
 
 // Strength says how far the hoop carries, so that changing the arc doesn't spoil the aim.
 pub data Aim { direction: Direction = 0, arc: Arc = 65, strength: Strength = 45 }
+pub Aim is Json
 
 pub fn Aim.degrees(self) -> F64 { F64(@direction) / 2.0 }
 

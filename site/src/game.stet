@@ -35,6 +35,25 @@ pub fn Game.new(take puzzle: Puzzle) -> Game {
   Game { puzzle, lying: Arrangement {}, tosses: 0 }
 }
 
+// A game that's part way through. Each hoop that has a stop is laid as `land` would have laid it.
+pub fn Game.resume(take puzzle: Puzzle, stops: Arrangement, take hinted: Set<Hoop>, tosses: Int) -> Game {
+  proved require tosses >= hinted.size + tossed_count(stops, none)
+
+  claim result.puzzle == old puzzle and result.hinted == old hinted
+  claim result.tosses == tosses and result.in_air is none
+  claim every hoop: Hoop { result.lying.spot(hoop) == laid(stops.spot(hoop), old puzzle) }
+
+  lying = Arrangement {
+    red: laid(stops.red, puzzle),
+    yellow: laid(stops.yellow, puzzle),
+    blue: laid(stops.blue, puzzle),
+  }
+
+  Game { puzzle, lying, tosses, hinted }
+}
+
+fn laid(stop: Spot?, puzzle: Puzzle) -> Spot? { resting_spot(try stop, puzzle.spots()) }
+
 // Takes the hoop off the floor, if it was there, and counts its toss.
 pub fn Game.launch(edit self, hoop: Hoop) {
   claim @lying.spot(hoop) is none and @tosses == old @tosses + 1

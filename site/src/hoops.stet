@@ -1,4 +1,5 @@
 // The three hoops, the labels that name them, and how they lie on the floor.
+import json { Json }
 import ./floor { Spot, can_rest, surrounds }
 
 pub table Hoop | title: Str {
@@ -6,6 +7,7 @@ pub table Hoop | title: Str {
   yellow       | "Yellow"
   blue         | "Blue"
 }
+pub Hoop is Json
 
 // A set of hoops. It's what a bottle's dots ask for, and it also names a region of the floor.
 pub data Label { red: Bool = false, yellow: Bool = false, blue: Bool = false }
