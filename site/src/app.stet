@@ -8,9 +8,10 @@ import ./play
 import ./rounds { RoundPicker }
 import ./sound
 import ./stall { Stall }
+import ./kept
 
 // Whatever a handler does, a score is saved only by `record_win`, which needs a game that's won.
-claim never uses Storage.set except [play.record_win, sound.toggle_mute]
+claim never uses Storage.set except [play.record_win, sound.toggle_mute, kept.save, kept.forget]
 
 view Page() {
   <main class="dark" on.keydown={keys.press(event)}>

@@ -1,12 +1,12 @@
 import test_tabs { BrowserTab, becomes_true, css, wait }
 import ./dealer { deal }
 import ./hoops { Hoop }
-import ./player { message, open_stall, set_aim, toss, toss_well, wait_for_landing, wild_aim, win }
+import ./player {
+  message, on_offer, open_stall, set_aim, toss, toss_well, wait_for_landing, wild_aim, win,
+}
 import ./prizes { Prize }
 
 with test_tabs
-
-fn on_offer(tab: BrowserTab) -> List<Text> { tab.texts(css(".offer:not(.gone) text")) }
 
 test "three tosses win the bear, which is still there on the next visit" {
   tab = open_stall()
@@ -143,8 +143,9 @@ test "a tab that missed another's win doesn't write over it" {
   expect tab.stored(:local, "scores") == `{"fewest":[[5,3],[1,3]]}`
 }
 
-test "a winning toss that's abandoned in the air saves nothing, in any round" {
-  for escape in ["Round 2", "Start over", "Show me"] {
+test "a winning toss that's abandoned in the air saves no score, in any round" {
+  // Another round comes last, since coming back from it would win.
+  for escape in ["Start over", "Show me", "Round 2"] {
     tab = open_stall("/?round=1")
     toss_well(tab, :red)
     toss_well(tab, :yellow)

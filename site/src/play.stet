@@ -1,11 +1,14 @@
 // The round that's being played, and the hoop that's in the air.
 import router
 import storage
+import tab
 import ./aim { Aim }
 import ./dealer { Round, deal }
 import ./flight { Flight, Pose, fly }
 import ./game { Game }
+import ./go { Go }
 import ./hoops { Hoop }
+import ./kept
 import ./prizes { Prize, Scores, prize_for }
 import ./sound
 import ./words
@@ -17,18 +20,20 @@ pub live scores = @saved_scores.value
 
 pub var round: Round = round_in_address() else Round.of(@scores.first_unwon()) else 1
 pub var dealt = deal(@round)
-pub var game = Game(@dealt.puzzle)
-pub var chosen = Hoop.red
+
+// The player's own go, in which a toss is over as soon as it's made. The vars below are what's on
+// show, which lags behind while a hoop is in the air, and may be the stallholder's.
+var go = kept.load(@round)
+
+pub var game = @go.game(@dealt)
+pub var chosen = @go.chosen
 pub var airborne: Airborne? = none
 
 // The stallholder has taken over this go, so it can't win a prize, and the sliders show their aim.
 pub var is_shown = false
-pub var message: Text = words.opening(@dealt.breeze)
+pub var message: Text = words.welcome(@game, @dealt.breeze)
 
-// Each hoop remembers its aim, so that a near miss can be corrected.
-var aims = List.filled(3, Aim {})
-
-pub live aim = if @is_shown { @dealt.aims[Int(@chosen)] } else { @aims[Int(@chosen)] }
+pub live aim = if @is_shown { @dealt.aims[Int(@chosen)] } else { @go.aims[Int(@chosen)] }
 pub live is_won = @game.is_won()
 pub live can_toss = @airborne is none and not @is_won and not @is_shown
 pub live can_hint = @can_toss and @game.has_hint_to_sell(@chosen)
@@ -47,28 +52,47 @@ tested claim if @airborne is some(flying) { @game.lying.spot(flying.hoop) is non
 // The hoop that's drawn in the air is the one that the game has counted, and is waiting for.
 tested claim @airborne?.hoop == @game.in_air
 
+// Between the player's tosses, coming back would show just what's on show now.
+tested claim if @airborne is none and not @is_shown {
+  @game == @go.game(@dealt) and @chosen == @go.chosen
+}
+
 fn round_in_address() -> Round? { Round.of(try (try router.query("round")).to_int()) }
 
 pub fn open_round(number: Round) {
+  show_answer.stop()
   @round = number
   @dealt = deal(number)
-  @aims = List.filled(3, Aim {})
-  start_over()
+  @go = kept.load(number)
+  set_out(@go)
 }
 
-// The aims are kept, so that what was learned from one go isn't lost to the next.
 pub fn start_over() {
   show_answer.stop()
   clear_floor()
 }
 
+// The aims are kept, so that what was learned from one go isn't lost to the next.
 fn clear_floor() {
+  fresh = Go(aims: @go.aims)
+  set_out(fresh)
+  keep(fresh)
+}
+
+fn set_out(resumed: Go) {
   toss.stop()
   @is_shown = false
   @airborne = none
-  @game = Game(@dealt.puzzle)
-  @chosen = :red
-  @message = words.opening(@dealt.breeze)
+  @game = resumed.game(@dealt)
+  @chosen = resumed.chosen
+  @message = words.welcome(@game, @dealt.breeze)
+}
+
+// Only a change is saved, since another tab may have a later go. The controls still move behind the
+// result card, but that go is over.
+fn keep(take changed: Go) {
+  if changed != @go and not @is_won { kept.save(@round, changed) }
+  @go = changed
 }
 
 task keep_round_in_address {
@@ -77,26 +101,55 @@ task keep_round_in_address {
   router.replace("?round={@round}")
 }
 
-pub fn choose(hoop: Hoop) { @chosen = hoop }
+pub fn choose(hoop: Hoop) {
+  @chosen = hoop
+  if not @is_shown { keep_with_pick(@go, @game.in_air) }
+}
+
+// A hoop that lands well gives way to the next, but a player who has picked up another keeps it.
+fn keep_with_pick(take changed: Go, in_air: Hoop?) {
+  changed.chosen = if in_air == @chosen {
+    changed.game(@dealt).hoop_after(@chosen)
+  } else {
+    @chosen
+  }
+
+  keep(changed)
+}
 
 pub fn set_aim(new_aim: Aim) {
-  if not @is_shown { @aims[Int(@chosen)] = new_aim }
+  if @is_shown { return }
+  var changed = @go
+  changed.aims[Int(@chosen)] = new_aim
+  keep(changed)
 }
 
 pub action toss() {
   skip if running
 
   if not @can_toss { return }
-  hoop = @chosen
-  await throw(hoop, @aim)
-  if @game.is_won() { record_win(@round, @game) }
+  var changed = @go
+  changed.toss(@chosen)
+  keep_with_pick(changed, @chosen)
+  await throw(@chosen, @aim)
+  @chosen = @go.chosen
+}
 
-  // A player who has already picked up another hoop keeps it.
-  if @chosen == hoop { @chosen = @game.hoop_after(hoop) }
+// A won go ends once its card can be seen, whether it was won just now or picked up already won.
+task end_won_go {
+  run while @is_won and not @is_shown and tab.visible
+  restart on @round
+
+  kept.forget(@round, @go)
+  finished = @go.game(@dealt)
+  if finished.is_won() { record_win(@round, finished) }
 }
 
 pub fn hint() {
   if not @can_hint { return }
+  var changed = @go
+  changed.buy_hint(@chosen)
+  keep(changed)
   @game.buy_hint(@chosen)
   @message = "The band shows where the stallholder's {@chosen.name} hoop lay. That cost a toss."
 }

@@ -3,6 +3,7 @@ import test_tabs { BrowserTab, becomes_true, css, open_tab }
 import ./aim { Aim }
 import ./dealer { Round, deal }
 import ./hoops { Hoop }
+import ./onlooker { attribute }
 
 // This falls in the near right corner, clear of every bottle in the first round.
 pub const wild_aim = Aim { direction: 80, arc: 72, strength: 15 }
@@ -42,6 +43,15 @@ pub fn toss_well(tab: BrowserTab, hoop: Hoop, round: Round = 1) {
 }
 
 pub fn tally(tab: BrowserTab) -> List<Text> { tab.texts(css(".tally dd")) }
+
+pub fn on_offer(tab: BrowserTab) -> List<Text> { tab.texts(css(".offer:not(.gone) text")) }
+
+// The stall's shapes show the bottles, the hoops, the hint and the aim.
+pub fn state_of_play(tab: BrowserTab) -> List<Text> {
+  paths =
+    [".lying .paint", ".hint", ".chalk-ring"].map(shape => attribute(tab, "#plan {shape}", "d"))
+  paths + tally(tab) + tab.texts(css(".plan li")) + [tab.address()]
+}
 
 pub fn win(tab: BrowserTab, round: Round = 1) {
   for hoop in Hoop.all { toss_well(tab, hoop, round: round) }

@@ -9,7 +9,7 @@ const row_size = 9
 fn first_in_row(round: Round) -> Int { (round - 1) / row_size * row_size + 1 }
 
 pub view RoundPicker() {
-  // Turning the row opens no round, since that would end the go.
+  // Turning the row opens no round, so the go stays in view.
   var first = first_in_row(play.round)
 
   task follow_round {

@@ -1,6 +1,5 @@
 import test_tabs { BrowserTab, css, wait }
-import ./onlooker { attribute }
-import ./player { message, open_stall, readings, tally, toss, wild_aim, win }
+import ./player { message, open_stall, readings, state_of_play, tally, toss, wild_aim, win }
 
 with test_tabs
 
@@ -83,13 +82,6 @@ test "a look at the later rounds doesn't end the go" {
   tab.click("Later rounds")
   tab.click("Earlier rounds")
   expect tally(tab)[1] == "1" and current_round(tab) == ["1"]
-}
-
-// The stall's shapes show the bottles, the hoops, the hint and the aim.
-fn state_of_play(tab: BrowserTab) -> List<Text> {
-  paths =
-    [".lying .paint", ".hint", ".chalk-ring"].map(shape => attribute(tab, "#plan {shape}", "d"))
-  paths + tally(tab) + tab.texts(css(".plan li")) + [tab.address()]
 }
 
 test "only a button that offers a new go ends the one that's under way" {

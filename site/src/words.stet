@@ -11,6 +11,13 @@ pub fn opening(breeze: Breeze) -> Text {
   "{goal} To allow for the breeze, aim a little to the {side_word(-breeze)}."
 }
 
+// What's said as a round opens.
+pub fn welcome(game: Game, breeze: Breeze) -> Text {
+  if game.tosses == 0 { return opening(breeze) }
+  if game.is_won() { return "Your go has been picked up again, and every bottle is satisfied!" }
+  "Your go has been picked up again, with {game.tosses.with_noun("toss", "tosses")} so far."
+}
+
 pub fn breeze_words(breeze: Breeze) -> Text {
   if breeze == 0 { return "No breeze" }
   "{["Light", "Fresh", "Strong"][breeze.abs() - 1]} breeze to the {side_word(breeze)}"

@@ -1,0 +1,24 @@
+// The goes that the browser keeps. Each round has a key of its own, so that nothing which happens
+// to one round's go can touch another's.
+import ./dealer { Round }
+import ./go { Go }
+
+fn key_of(round: Round) -> Text { "go/{round}" }
+
+// A round with no go, or with one that can't be read, opens fresh.
+pub fn load(round: Round) -> Go {
+  text = Storage.get(:local, key_of(round)) else return Go()
+  Go.from_text(text) else Go()
+}
+
+pub fn save(round: Round, latest: Go) {
+  // If an older go stayed behind, picking it up would forgive the tosses since.
+  if not Storage.set(:local, key_of(round), latest.text()) {
+    _ = Storage.set(:local, key_of(round), none)
+  }
+}
+
+// A go that another tab has saved since is left alone.
+pub fn forget(round: Round, ended: Go) {
+  if load(round) == ended { _ = Storage.set(:local, key_of(round), none) }
+}
