@@ -1,10 +1,13 @@
-import test_tabs { BrowserTab, becomes_true, css, wait }
+import random
+import test_tabs { BrowserTab, becomes_true, css, role, wait }
 import ./aim { Aim }
 import ./hoops { Hoop }
+import ./onlooker { attribute }
 import ./player {
   message, on_offer, open_stall, readings, set_aim, state_of_play, tally, toss, wait_for_landing,
   wild_aim, win,
 }
+import ./samples { random_aim }
 
 with test_tabs
 
@@ -17,6 +20,22 @@ fn hoops_down(tab: BrowserTab) -> Int { tab.count(css("#stall .lying")) }
 
 fn is_fresh(tab: BrowserTab) -> Bool {
   hoops_down(tab) == 0 and tally(tab)[1] == "0" and message(tab).starts_with("Land each hoop")
+}
+
+// All that a go is made of. It looks at each hoop's aim, and then picks the same hoop again.
+fn whole_go(tab: BrowserTab) -> List<Text> {
+  picked = tab.name_of(css(".rack [aria-pressed=true]"))
+  var seen = [picked] + tally(tab) + on_offer(tab) + tab.texts(css(".finish p"))
+  for hoop in Hoop.all {
+    tab.click("{hoop.title} hoop")
+    seen += readings(tab) + ["hint for sale: {tab.is_enabled("Hint (+1 toss)")}"]
+    for shape in ["#plan .lying .hoop-{hoop.name} .paint", "#plan .hint.hoop-{hoop.name}"] {
+      seen.push(if tab.count(css(shape)) == 0 { "none" } else { attribute(tab, shape, "d") })
+    }
+  }
+
+  tab.click(picked)
+  seen
 }
 
 fn launch(tab: BrowserTab, hoop: Hoop, aim: Aim) {
@@ -101,4 +120,128 @@ test "a damaged go is dropped, and harms no other round or score" {
   expect hoops_down(tab) == 1 and tally(tab)[1] == "1"
   tab.click("Round 3")
   expect hoops_down(tab) == 1 and tally(tab)[1] == "1" and tab.is_visible("Round 1, bear won")
+}
+
+test "a win that's waiting is paid when its round is opened, even from another win's card" {
+  tab = open_stall()
+  launch_winning_toss(tab)
+  tab.click("Round 2")
+  win(tab, round: 2)
+  expect tab.count(css("nav .won")) == 1
+  tab.click("Round 1")
+  expect tab.is_visible("3 tosses win the bear.") and tab.is_visible("Round 1, bear won")
+  for round in [2, 1] {
+    tab.click("Round {round}, bear won")
+    expect is_fresh(tab)
+  }
+}
+
+test "a win that's picked up in a hidden tab waits until its card can be seen" {
+  tab = open_stall()
+  launch_winning_toss(tab)
+  tab.hide()
+  for _ in 0..2 { tab.reload() }
+  tab.show()
+  expect tab.is_visible("3 tosses win the bear.") and tab.is_visible("Round 1, bear won")
+  tab.reload()
+  expect is_fresh(tab)
+}
+
+test "moving the controls behind the result card doesn't bring the go back" {
+  tab = open_stall()
+  win(tab)
+  set_aim(tab, :red, wild_aim)
+  tab.reload()
+  expect is_fresh(tab) and readings(tab) == ["straight", "65°", "45%"]
+}
+
+test "tabs that toss at the same moment in different rounds each keep their go" {
+  tabs = [1, 2, 3].map(round => open_stall("/?round={round}"))
+  for tab in tabs { tab.click("Toss red") }
+  for tab in tabs { wait_for_landing(tab) }
+  for tab in tabs {
+    before = whole_go(tab)
+    tab.reload()
+    expect whole_go(tab) == before and tally(tab)[1] == "1"
+  }
+}
+
+fn go_on_next_visit() -> List<Text> { whole_go(open_stall("/?round=1")) }
+
+test "of two tabs in one round, the go that was changed last is kept whole" {
+  (first, second) = (open_stall(), open_stall())
+  toss(first, :red, red_aim)
+  second.click("Hint (+1 toss)")
+  toss(second, :blue, wild_aim)
+  expect go_on_next_visit() == whole_go(second)
+  first.type("Arc", "40")
+  expect go_on_next_visit() == whole_go(first) and tally(first) == ["3 of 9", "1"]
+}
+
+test "a tab that only watches doesn't write over another tab's later go" {
+  set_time_limit(120s)
+  for watched in ["a toss", "a win", "the stallholder"] {
+    (watcher, player) = (open_stall(browser: watched), open_stall(browser: watched))
+    match watched {
+      "a toss" => launch(watcher, :red, red_aim)
+      "a win" => launch_winning_toss(watcher)
+      else => watcher.click("Show me")
+    }
+
+    player.click("Hint (+1 toss)")
+    wait(15s)
+    watcher.click(css(".rack [aria-pressed=true]"))
+    watcher.click("Round 2")
+    player.reload()
+    expect tally(player)[1] == "1" and player.count(css("#plan .hint")) == 1
+  }
+}
+
+test "a browser that stops saving plays on, says nothing, and hands back no stale go" {
+  tab = open_stall()
+  toss(tab, :red, red_aim)
+  tab.set_storage_full(true)
+  toss(tab, :yellow, wild_aim)
+  expect tally(tab)[1] == "2" and tab.texts(role(:alert)).is_empty()
+  tab.click("Round 2")
+  tab.click("Round 1")
+  expect is_fresh(tab)
+  toss(tab, :red, wild_aim)
+  tab.click("Start over")
+  expect is_fresh(tab) and readings(tab) == ["40° right", "72°", "15%"]
+}
+
+test "a player who leaves after every step has the same go as one who never leaves" {
+  set_time_limit(300s)
+  var rng = random.new(1)
+  (stayer, leaver) = (open_stall(), open_stall(browser: "phone"))
+  for _ in 0..30 {
+    (step, hoop, next) = (rng.below(10), Hoop.all[rng.below(3)], Hoop.all[rng.below(3)])
+    aim = if step < 4 { [red_aim, yellow_aim, blue_aim][Int(hoop)] } else { random_aim(edit rng) }
+    next_aim = random_aim(edit rng)
+    for tab in [stayer, leaver] {
+      match step {
+        0..=5 => launch(tab, hoop, aim)
+        6 | 7 => tab.press_in("Hint (+1 toss)", "enter")
+        8 => tab.click("Show me")
+        else => tab.click("Start over")
+      }
+
+      if step % 2 == 0 { set_aim(tab, next, next_aim) }
+    }
+
+    if rng.below(2) == 0 {
+      leaver.reload()
+    } else {
+      for round in ["2", "1"] { leaver.click(css(".round", text: round)) }
+    }
+
+    if step == 8 { stayer.click("Start over") }
+    wait_for_landing(stayer)
+    expect whole_go(leaver) == whole_go(stayer)
+    expect leaver.stored(:local, "scores") == stayer.stored(:local, "scores")
+    if stayer.is_visible("All nine!") {
+      for tab in [stayer, leaver] { tab.click("Start over") }
+    }
+  }
 }

@@ -10,8 +10,8 @@ pub const wild_aim = Aim { direction: 80, arc: 72, strength: 15 }
 
 // A toss is worked out before it's shown, so a low frame rate only saves time. Sound is off,
 // since it would move every test from the simulated browser to Chromium.
-pub fn open_stall(address: Str = "/") -> BrowserTab {
-  tab = open_tab(address)
+pub fn open_stall(address: Str = "/", browser: Str = "tab") -> BrowserTab {
+  tab = open_tab(address, browser: browser)
   tab.set_frame_rate(10)
   tab.store(:local, "muted", "true")
   tab
