@@ -10,9 +10,9 @@ const neck_radius = 14.0
 pub const counter_height = 30.0
 
 pub table Wall | title: Str {
-  side | "side"
-  back | "back wall"
-  counter | "counter"
+  side         | "side"
+  back         | "back wall"
+  counter      | "counter"
 }
 
 // A neck or a body has the index of its bottle.
@@ -26,9 +26,9 @@ pub table Surface.bounciness(self) -> F64 {
 }
 
 pub table Surface.friction(self) -> F64 {
-  :ground => 0.27
+  :ground  => 0.27
   :wall(_) => 0.2
-  else    => 0.06
+  else     => 0.06
 }
 
 // `normal` has a length of 1, and `offset` leads from the hoop's center to where it's touching.

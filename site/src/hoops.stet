@@ -7,6 +7,7 @@ pub table Hoop | title: Str {
   yellow       | "Yellow"
   blue         | "Blue"
 }
+
 pub Hoop is Json
 
 // A set of hoops. It's what a bottle's dots ask for, and it also names a region of the floor.

@@ -14,7 +14,10 @@ pub fn opening(breeze: Breeze) -> Text {
 // What's said as a round opens.
 pub fn welcome(game: Game, breeze: Breeze) -> Text {
   if game.tosses == 0 { return opening(breeze) }
-  if game.is_won() { return "Your go has been picked up again, and every bottle is satisfied!" }
+  if game.is_won() {
+    return "Your go has been picked up again, and every bottle is satisfied!"
+  }
+
   "Your go has been picked up again, with {game.tosses.with_noun("toss", "tosses")} so far."
 }
 
