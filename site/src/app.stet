@@ -1,6 +1,7 @@
 import icons { Icon }
 import ./controls { Controls }
 import ./finish { Finish, Shown }
+import ./go { Go }
 import ./help { Help }
 import ./keys
 import ./plan { Plan }
@@ -12,6 +13,12 @@ import ./kept
 
 // Whatever a handler does, a score is saved only by `record_win`, which needs a game that's won.
 claim never uses Storage.set except [play.record_win, sound.toggle_mute, kept.save, kept.forget]
+
+// The stallholder's tosses never enter the player's go.
+claim never uses Go.toss except [play.toss]
+
+// Only a toss that's being watched makes a sound, so picking up a go makes none.
+claim never uses sound.tone except [play.toss, play.show_answer]
 
 view Page() {
   <main class="dark" on.keydown={keys.press(event)}>

@@ -36,12 +36,19 @@ pub fn Game.new(take puzzle: Puzzle) -> Game {
 }
 
 // A game that's part way through. Each hoop that has a stop is laid as `land` would have laid it.
-pub fn Game.resume(take puzzle: Puzzle, stops: Arrangement, take hinted: Set<Hoop>, tosses: Int) -> Game {
+pub fn Game.resume(
+  take puzzle: Puzzle,
+  stops: Arrangement,
+  take hinted: Set<Hoop>,
+  tosses: Int,
+) -> Game {
   proved require tosses >= hinted.size + tossed_count(stops, none)
 
   claim result.puzzle == old puzzle and result.hinted == old hinted
   claim result.tosses == tosses and result.in_air is none
-  claim every hoop: Hoop { result.lying.spot(hoop) == laid(stops.spot(hoop), old puzzle) }
+  claim every hoop: Hoop {
+    result.lying.spot(hoop) == laid(stops.spot(hoop), old puzzle)
+  }
 
   lying = Arrangement {
     red: laid(stops.red, puzzle),
@@ -73,6 +80,9 @@ pub fn Game.land(edit self, hoop: Hoop, spot: Spot) {
   require @in_air == hoop
 
   claim if can_rest(spot, @puzzle.spots()) { @lying.spot(hoop) == spot }
+
+  // A game that's resumed lays it in the same place.
+  claim @lying.spot(hoop) == laid(spot, @puzzle)
 
   // A hoop is never lost, and never carried past a place where it could have lain.
   claim @lying.spot(hoop) is some(center) and can_rest(center, @puzzle.spots())

@@ -4,7 +4,7 @@ import json { Json }
 import ./aim { Aim }
 import ./dealer { Deal }
 import ./flight { fly }
-import ./floor { Spot }
+import ./floor { Spot, can_rest, resting_spot }
 import ./game { Game }
 import ./hoops { Arrangement, Hoop }
 
@@ -27,10 +27,28 @@ pub type Go {
 Go is Json { is_saved = true }
 
 pub fn Go.new(aims: [Aim; 3] = [Aim {}; 3]) -> Go {
+  claim result.tosses == 0 and result.aims == aims
+
   Go { aims, chosen: :red, last_tosses: [none; 3], hinted: Set(), tosses: 0 }
 }
 
 pub fn Go.toss(edit self, hoop: Hoop) {
+  // Coming back finds the toss counted, and its hoop where its flight ends. Nothing else changes.
+  claim every dealt: Deal {
+    if (old self).game(dealt) returns before
+        and @game(dealt) returns after
+        and fly(@aims[Int(hoop)], dealt.breeze, dealt.puzzle.spots()).end() returns end {
+      after.tosses == before.tosses + 1
+        and after.hinted == before.hinted
+        and after.lying.spot(hoop) == resting_spot(end, dealt.puzzle.spots())
+        and (every other: Hoop {
+          other == hoop or after.lying.spot(other) == before.lying.spot(other)
+        })
+    }
+  }
+
+  claim @aims == old @aims and @chosen == old @chosen
+
   @last_tosses[Int(hoop)] = @aims[Int(hoop)]
   @tosses += 1
 }
@@ -38,12 +56,38 @@ pub fn Go.toss(edit self, hoop: Hoop) {
 pub fn Go.buy_hint(edit self, hoop: Hoop) {
   require not @hinted.has(hoop)
 
+  // Coming back finds the hint bought and paid for, and no hoop moved.
+  claim every dealt: Deal {
+    if (old self).game(dealt) returns before and @game(dealt) returns after {
+      after.tosses == before.tosses + 1
+        and after.lying == before.lying
+        and (every each: Hoop {
+          after.hinted.has(each) == (each == hoop or before.hinted.has(each))
+        })
+    }
+  }
+
+  claim @aims == old @aims and @chosen == old @chosen
+
   @hinted.add(hoop)
   @tosses += 1
 }
 
 // The game as it stands once every toss has landed.
 pub fn Go.game(self, dealt: Deal) -> Game {
+  claim result.puzzle == dealt.puzzle and result.in_air is none
+  claim result.tosses == @tosses and result.hinted == @hinted
+
+  // Whatever was kept, no hoop rests through a bottle or a wall, and none is down that wasn't
+  // tossed.
+  claim every hoop: Hoop {
+    if result.lying.spot(hoop) is some(center) { can_rest(center, dealt.puzzle.spots()) }
+  }
+
+  claim every hoop: Hoop {
+    (result.lying.spot(hoop) is none) == (@last_tosses[Int(hoop)] is none)
+  }
+
   stops = Arrangement {
     red: @stop(:red, dealt),
     yellow: @stop(:yellow, dealt),
@@ -65,4 +109,16 @@ pub fn Go.from_text(text: Str) -> Go? {
 
   // The reader gives an aim its default for a setting that's been lost, which would move a hoop.
   if go.text() == text and go.tosses < impossible_tosses { go } else { none }
+}
+
+// No go that a player could have played is changed or dropped by being kept.
+pub proof fn reads_back(go: Go) {
+  require go.tosses < 10_000_000_000
+
+  claim if go.text() returns text and Go.from_text(text) returns back { back == go }
+
+  maps_go_by_entries()
+  prove if go.text() returns text and json.try_decode<Go>(text) returns back {
+    identical(back, some(go))
+  }
 }

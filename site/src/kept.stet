@@ -12,6 +12,8 @@ pub fn load(round: Round) -> Go {
 }
 
 pub fn save(round: Round, latest: Go) {
+  claim before Storage.set(_, key, _) { key == "go/{round}" }
+
   // If an older go stayed behind, picking it up would forgive the tosses since.
   if not Storage.set(:local, key_of(round), latest.text()) {
     _ = Storage.set(:local, key_of(round), none)
@@ -20,5 +22,7 @@ pub fn save(round: Round, latest: Go) {
 
 // A go that another tab has saved since is left alone.
 pub fn forget(round: Round, ended: Go) {
+  claim before Storage.set(_, key, _) { key == "go/{round}" }
+
   if load(round) == ended { _ = Storage.set(:local, key_of(round), none) }
 }

@@ -137,12 +137,12 @@ pub action toss() {
 
 // A won go ends once its card can be seen, whether it was won just now or picked up already won.
 task end_won_go {
-  run while @is_won and not @is_shown and tab.visible
-  restart on @round
+  run while tab.visible
+  restart on @round, @is_won
 
+  if @is_shown or not @game.is_won() { return }
   kept.forget(@round, @go)
-  finished = @go.game(@dealt)
-  if finished.is_won() { record_win(@round, finished) }
+  record_win(@round, @game)
 }
 
 pub fn hint() {
@@ -180,6 +180,7 @@ fn throw(hoop: Hoop, thrown: Aim) {
 
 pub fn record_win(won: Round, finished: Game) {
   proved require finished.is_won()
+  proved require not @is_shown
 
   @saved_scores.change(it => it.record(won, finished.tosses))
 }
