@@ -11,6 +11,10 @@ import ./vector { Vector }
 pub const last_round = 999
 pub type Round = Int where 1 <= it <= last_round
 
+pub const last_stall = 5
+pub type StallNumber = Int where 1 <= it <= last_stall
+pub type NightNumber = Int where it >= 1
+
 // `aims` are the stallholder's tosses, in the order of Hoop.all.
 pub data Deal { puzzle: Puzzle, breeze: Breeze, aims: List<Aim> }
 
@@ -27,9 +31,20 @@ table level_of(round: Round) -> Level {
 }
 
 // A round's number is its seed, so everyone gets the same bottles.
-pub fn deal(round: Round) -> Deal {
-  var rng = random.new(round)
-  level = level_of(round)
+pub fn deal(round: Round) -> Deal { deal_from(round, level_of(round)) }
+
+// A night's stalls are as tight and windy as rounds 1, 3, 5, 7 and 9.
+pub fn deal_stall(night: NightNumber, stall: StallNumber) -> Deal {
+  deal_from(stall_seed(night, stall), level_of(2 * stall - 1))
+}
+
+// The stalls' seeds carry on from the rounds'.
+fn stall_seed(night: NightNumber, stall: StallNumber) -> i128 {
+  last_round + i128(night - 1) * last_stall + stall
+}
+
+fn deal_from(seed: i128, level: Level) -> Deal {
+  var rng = random.new(seed)
   breeze = if rng.float() < 0.5 { level.gust } else { -level.gust }
   loop {
     if try_deal(edit rng, level, breeze) is some(dealt) { return dealt }

@@ -1,18 +1,19 @@
 import fnv
 import ./game { Game }
 
+fn is_won_by_stallholder(dealt: Deal) -> Bool {
+  var game = Game(dealt.puzzle)
+  for index, hoop in Hoop.all {
+    game.launch(hoop)
+    game.land(hoop, fly(dealt.aims[index], dealt.breeze, dealt.puzzle.spots()).end())
+  }
+
+  game.is_won()
+}
+
 test "every round is dealt, and the stallholder's three tosses win it" {
   set_time_limit(120s)
-  for round in 1..=last_round {
-    dealt = deal(round)
-    var game = Game(dealt.puzzle)
-    for index, hoop in Hoop.all {
-      game.launch(hoop)
-      game.land(hoop, fly(dealt.aims[index], dealt.breeze, dealt.puzzle.spots()).end())
-    }
-
-    expect game.is_won()
-  }
+  for round in 1..=last_round { expect is_won_by_stallholder(deal(round)) }
 }
 
 test "a round is the same each time, and differs from the next" {
@@ -20,8 +21,7 @@ test "a round is the same each time, and differs from the next" {
 }
 
 // All that makes a round the puzzle that it is: its breeze, and each bottle's place and dots.
-fn described(round: Round) -> List<Text> {
-  dealt = deal(round)
+fn described(dealt: Deal) -> List<Text> {
   ["breeze {dealt.breeze}"] + dealt.puzzle.bottles.map(bottle => {
     dots = bottle.label.hoops().map(hoop => " {hoop.name}").join("")
     "({bottle.spot.x}, {bottle.spot.y}){dots}"
@@ -29,7 +29,7 @@ fn described(round: Round) -> List<Text> {
 }
 
 test "the tenth round is the one that players have been given" {
-  expect described(10) == [
+  expect described(deal(10)) == [
     "breeze -2",
     "(-448, 357)",
     "(-233, 390) yellow",
@@ -48,7 +48,7 @@ test "the tenth round is the one that players have been given" {
 // `random`.
 test "every round is the one that players have been given" {
   set_time_limit(120s)
-  rounds = List.filled_by(last_round, index => described(index + 1).join(", "))
+  rounds = List.filled_by(last_round, index => described(deal(index + 1)).join(", "))
   expect rounds.chunks(111).map(ninth => fnv.hash_32(ninth.join("\n"))) == [
     2768841921, 1692631185, 3746192579, 490641933, 963262598, 3105501005, 1033555174, 2957139512,
     3346073963,
@@ -75,4 +75,34 @@ test "bottles stand clear of each other and of the walls, from left to right" (r
 test "each hoop shares a bottle with another" (round: Round, hoop: Hoop) {
   expect deal(round).puzzle.bottles
     .any(bottle => bottle.label.has(hoop) and bottle.label.hoops() != [hoop])
+}
+
+test "any night's stall is won by the stallholder, and is as tight and windy as its round" (
+  night: NightNumber,
+  stall: StallNumber,
+) {
+  set_time_limit(120s)
+  dealt = deal_stall(night, stall)
+  rounds: List<Round> = [1, 3, 5, 7, 9]
+  expect is_won_by_stallholder(dealt)
+  expect dealt.breeze.abs() == [0, 1, 2, 3, 3][stall - 1]
+  expect is_worth_playing(dealt.puzzle, level_of(rounds[stall - 1]))
+}
+
+fn stalls_of_first_nights(count: Size) -> List<Deal> {
+  List.filled_by(5 * count, index => deal_stall(index / 5 + 1, index % 5 + 1))
+}
+
+test "no stall of the first hundred nights has another's bottles, or a round's" {
+  set_time_limit(240s)
+  deals = stalls_of_first_nights(100) + List.filled_by(last_round, index => deal(index + 1))
+  expect Set.of(deals.map(dealt => dealt.puzzle.spots())).size == 500 + 999
+}
+
+// A kept night names its stalls only by its number, so what's said of the rounds' sums goes for
+// this one too.
+test "the first twenty nights are the ones that players have been given" {
+  set_time_limit(120s)
+  stalls = stalls_of_first_nights(20).map(dealt => described(dealt).join(", "))
+  expect fnv.hash_32(stalls.join("\n")) == 1673077339
 }
