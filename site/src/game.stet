@@ -206,12 +206,14 @@ pub fn Game.region_verdict(self, region: Label) -> Verdict? {
   if bottles.all(bottle => bottle.label == region) { :satisfied } else { :pending }
 }
 
+pub fn Game.hoops_to_go(self) -> Int { Hoop.all.count(hoop => not @is_placed_well(hoop)) }
+
 // The count that the player would finish on if every hoop that's still wrong went right next time.
 pub fn Game.best_finish(self) -> Int {
   claim @tosses <= result <= @tosses + 3
   claim (result == @tosses) == @is_won()
 
-  @tosses + Hoop.all.count(hoop => not @is_placed_well(hoop))
+  @tosses + @hoops_to_go()
 }
 
 // The main rules as a player would judge them, with a ruler and without the helpers that the
