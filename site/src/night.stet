@@ -1,4 +1,5 @@
 // A night at the fair: five stalls and one purse. A toss is over here as soon as it's made.
+import json { Json }
 import ./aim { Aim }
 import ./dealer { Deal, NightNumber, StallNumber, deal_stall, last_stall }
 import ./flight { fly }
@@ -9,6 +10,7 @@ import ./prizes { Prize, prize_for }
 pub const full_purse = 22
 
 pub type Move = toss(hoop: Hoop, aim: Aim) | hint(hoop: Hoop) | walk_on | next_stall
+pub Move is Json
 
 pub type Night {
   pub readonly number: NightNumber,
