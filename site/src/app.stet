@@ -1,9 +1,11 @@
 import icons { Icon }
+import widgets/dialog
 import ./controls { Controls }
-import ./finish { Finish, Shown }
+import ./finish { Card }
 import ./go { Go }
 import ./help { Help }
 import ./keys
+import ./night_bar { NightBar }
 import ./plan { Plan }
 import ./play
 import ./rounds { RoundPicker }
@@ -21,11 +23,14 @@ claim never uses Go.toss except [play.toss]
 claim never uses sound.tone except [play.toss, play.show_answer]
 
 view Page() {
-  <main class="dark" on.keydown={keys.press(event)}>
+  <main class="dark" class.night={play.is_night} on.keydown={keys.press(event)}>
     <Header/>
+    if play.landed_fair is some(fair) and play.purse is some(purse) {
+      <NightBar fair={fair} purse={purse}/>
+    }
     <div class="stage">
       <Stall/>
-      if play.is_won and play.is_shown { <Shown/> } else if play.is_won { <Finish/> }
+      if play.has_card { <Card/> }
     </div>
     <p class="message" role="status">{play.message}</p>
     <aside>
@@ -33,6 +38,7 @@ view Page() {
       <Controls/>
       <Extras/>
     </aside>
+    <dialog.ConfirmDialog/>
   </main>
 }
 
@@ -41,6 +47,9 @@ view Header() {
 
   <header>
     <h1>"Three Rings, Nine Bottles"</h1>
+    <button class="to-night" aria-current={play.is_night} on.click={play.open_night()}>
+      "Night at the fair"
+    </button>
     <RoundPicker/>
     <button
       class="tool"
@@ -58,9 +67,13 @@ view Header() {
 view Extras() {
   <div class="extras">
     <button aria-disabled={not play.can_hint} on.click={play.hint()}>"Hint (+1 toss)"</button>
-    <button aria-disabled={play.show_answer.running} on.click={play.show_answer()}>
-      "Show me"
-    </button>
-    <button on.click={play.start_over()}>"Start over"</button>
+    if play.is_night {
+      <button aria-disabled={not play.can_toss} on.click={play.ask_to_walk_on()}>"Walk on"</button>
+    } else {
+      <button aria-disabled={play.show_answer.running} on.click={play.show_answer()}>
+        "Show me"
+      </button>
+      <button on.click={play.start_over()}>"Start over"</button>
+    }
   </div>
 }

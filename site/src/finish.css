@@ -21,6 +21,13 @@ h2 { margin: 0; font: bold 1.6rem var(--font-heading); color: inherit }
 p { margin: 0; color: #54435f }
 button { flex: none; height: 44px; color: var(--cream); background: #116f70; font-weight: bold }
 
+.closing { display: grid; grid-template-columns: 1fr auto; row-gap: 8px }
+.closing > :is(ol, p) { grid-column: 1 / -1; text-align: center }
+.closing ol { display: grid; grid-template-columns: repeat(5, 1fr); gap: 4px; margin: 0; padding: 0 }
+.closing li { display: grid; align-content: start; justify-items: center; margin: 0; font-size: 0.85rem }
+.blank { width: 72px; height: 72px; scale: 0.7; border: 3px dashed #54435f66; border-radius: 50% }
+.total { color: inherit; font: bold 1.3rem var(--font-heading) }
+
 @keyframes appear { from { scale: 0.8; opacity: 0.2 } }
 
 .confetti { position: absolute; inset: 0; pointer-events: none }
@@ -38,7 +45,10 @@ button { flex: none; height: 44px; color: var(--cream); background: #116f70; fon
 
 @media (max-width: 860px), (max-height: 540px) {
   .finish { top: 5px; gap: 8px; padding: 4px 8px; border-width: 2px }
-  .prize { width: 42px; height: 42px }
+  .prize, .blank { width: 42px; height: 42px }
+  .closing { row-gap: 4px }
+  .closing li { font-size: 0.7rem; line-height: 1.15 }
+  .total { font-size: 1rem }
   h2 { font-size: 1rem }
   p { font-size: 0.78rem; line-height: 1.15 }
   button { padding-inline: 8px }

@@ -1,27 +1,78 @@
-// The card that appears over the awning when a round is won. It leaves the hoops in view.
-import ./dealer { Round }
+// The card that appears over the awning when a round or a stall is won, or a night is over. All but
+// the last leave the hoops in view.
+import ./dealer { Round, last_stall }
+import ./fair { Fair }
 import ./hoops { Hoop }
 import ./play
 import ./prize_art { PrizeIcon }
 import ./prizes { prize_for }
+import ./words
 
-pub view Finish() {
+pub view Card() {
+  if play.is_won and not play.is_shown { <Confetti/> }
+  if play.landed_fair is some(fair) and fair.night.is_over() {
+    <Closing fair={fair}/>
+  } else if play.is_shown {
+    <Shown/>
+  } else {
+    <Finish/>
+  }
+}
+
+view Finish() {
   live prize = prize_for(play.game.tosses)
 
-  <Confetti/>
   <section class="finish" aria-label="Result">
     <PrizeIcon class="prize" prize={@prize}/>
     <div class="words">
       <h2>"All nine!"</h2>
       <p>"{play.game.tosses} tosses win the {@prize.title}."</p>
+      if play.is_night { <p>"It's worth {words.tickets(@prize.tickets)}."</p> }
     </div>
-    if Round.of(play.round + 1) is some(next) {
+    if play.is_night {
+      <button class="primary" autofocus on.click={play.next_stall()}>"Next stall"</button>
+    } else if Round.of(play.round + 1) is some(next) {
       <button class="primary" autofocus on.click={play.open_round(next)}>"Next round"</button>
     }
   </section>
 }
 
-pub view Shown() {
+// Its button is at the top, so that a double click can't land on the next night's hoop and toss it.
+view Closing(fair: Fair) {
+  live night = fair.night
+
+  <section class="finish closing" aria-label="Result">
+    <div class="words">
+      <h2>"Night {@night.number} is over"</h2>
+      <p>{words.closing(@night)}</p>
+    </div>
+    <button class="primary" autofocus on.click={play.next_night()}>"Next night"</button>
+    <ol aria-label="Each stall's prize">
+      for index in 0..last_stall {
+        <li>
+          if index >= @night.stall {
+            <span class="blank"></span>
+            "not reached"
+          } else if @night.prizes.get(index) is some(some(prize)) {
+            <PrizeIcon class="prize" prize={prize}/>
+            {prize.title}
+          } else {
+            <span class="blank"></span>
+            "no prize"
+          }
+        </li>
+      }
+    </ol>
+    <p class="total">{words.score(@night.tickets(), @night.purse)}</p>
+    if fair.best is some(best) {
+      <p class="best">
+        "Your best is night {best.number}: {words.score(best.tickets, best.tosses_left)}."
+      </p>
+    }
+  </section>
+}
+
+view Shown() {
   <section class="finish" aria-label="Result">
     <div class="words">
       <h2>"Like that!"</h2>

@@ -33,7 +33,7 @@ pub fn press(event: KeyEvent) {
 
   // Whoever aims with the keys will toss with Space, which the last button that they used would
   // take.
-  if not play.is_won and has_match("button:focus") { Window.focus("toss") }
+  if not play.has_card and has_match("button:focus") { Window.focus("toss") }
 }
 
 // A button keeps Space, and a slider keeps the arrows.

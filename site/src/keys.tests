@@ -47,7 +47,7 @@ test "once a key has picked or aimed a hoop, Space tosses it, whichever button h
   tab = open_stall("/?round=10")
   named: List<Text> = [
     "Sound", "How to play", "Earlier rounds", "Later rounds", "Red hoop", "Yellow hoop",
-    "Blue hoop", "Toss red", "Hint (+1 toss)", "Show me", "Start over",
+    "Blue hoop", "Toss red", "Hint (+1 toss)", "Show me", "Start over", "Night at the fair",
   ]
   buttons = named + List.filled_by(9, index => "Round {10 + index}")
   expect tab.count(css("button")) == buttons.size

@@ -1,15 +1,17 @@
-// The round that's being played, and the hoop that's in the air.
+// The round or the night's stall that's being played, and the hoop that's in the air.
 import router
 import storage
 import tab
+import widgets/dialog
 import ./aim { Aim }
 import ./dealer { Round, deal }
+import ./fair { Fair, Press }
 import ./flight { Flight, Pose, fly }
 import ./game { Game }
 import ./go { Go }
 import ./hoops { Hoop }
 import ./kept
-import ./prizes { Prize, Scores, prize_for }
+import ./prizes { Prize, Scores, prizes_between }
 import ./sound
 import ./words
 
@@ -19,30 +21,48 @@ live saved_scores = storage.slot("scores", Scores {})
 pub live scores = @saved_scores.value
 
 pub var round: Round = round_in_address() else Round.of(@scores.first_unwon()) else 1
-pub var dealt = deal(@round)
+
+// The night, while the player is in it. It's set aside while they practice.
+var fair: Fair? = if router.query("night") is none { none } else { Fair.open() }
+var fair_set_aside: Fair? = none
+pub live is_night = @fair is not none
+
+// The night on show waits for a toss that's in the air, so that nothing gives its landing away.
+var fair_before_toss: Fair? = none
+pub live landed_fair = if @is_night and @airborne is not none { @fair_before_toss } else { @fair }
+
+pub var dealt = @fair?.night.dealt else deal(@round)
 
 // The player's own go, in which a toss is over as soon as it's made. The vars below are what's on
 // show, which lags behind while a hoop is in the air, and may be the stallholder's.
 var go = kept.load(@round)
 
-pub var game = @go.game(@dealt)
-pub var chosen = @go.chosen
+pub var game = @fair?.night.game else @go.game(@dealt)
+pub var chosen = @fair?.night.chosen else @go.chosen
 pub var airborne: Airborne? = none
 
 // The stallholder has taken over this go, so it can't win a prize, and the sliders show their aim.
 pub var is_shown = false
-pub var message: Text = words.welcome(@game, @dealt.breeze)
+pub var message: Text = welcome()
 
-pub live aim = if @is_shown { @dealt.aims[Int(@chosen)] } else { @go.aims[Int(@chosen)] }
+live own_aims = @fair?.night.aims else @go.aims
+pub live aim = if @is_shown { @dealt.aims[Int(@chosen)] } else { @own_aims[Int(@chosen)] }
 pub live is_won = @game.is_won()
-pub live can_toss = @airborne is none and not @is_won and not @is_shown
-pub live can_hint = @can_toss and @game.has_hint_to_sell(@chosen)
+pub live has_card = @is_won or (@landed_fair is some(fair) and fair.night.is_over())
+pub live can_toss = @airborne is none and not @has_card and not @is_shown
+pub live can_hint = @can_toss
+  and (if @fair is some(fair) { fair.night.allows(:hint(@chosen)) } else { @game.has_hint_to_sell(@chosen) })
+
+// A toss comes out of the purse as it leaves the hand.
+pub live purse: Int? = @fair?.night.purse
 
 // A hoop in the air has been counted already, and may yet land well.
-pub live prize_within_reach: Prize? = if @is_shown {
-  none
+live best_finish = @game.best_finish() - (if @airborne is none { 0 } else { 1 })
+
+pub live prizes_within_reach: List<Prize> = if @is_shown {
+  []
 } else {
-  prize_for(@game.best_finish() - (if @airborne is none { 0 } else { 1 }))
+  prizes_between(@best_finish, @fair?.night.most_tosses())
 }
 
 // The game is always of the round that was dealt, and a hoop is never both in the air and down.
@@ -53,18 +73,30 @@ tested claim if @airborne is some(flying) { @game.lying.spot(flying.hoop) is non
 tested claim @airborne?.hoop == @game.in_air
 
 // Between the player's tosses, coming back would show just what's on show now.
-tested claim if @airborne is none and not @is_shown {
+tested claim if @airborne is none and not @is_shown and not @is_night {
   @game == @go.game(@dealt) and @chosen == @go.chosen
+}
+
+tested claim if @airborne is none and @fair is some(fair) {
+  @game == fair.night.game and @chosen == fair.night.chosen
 }
 
 fn round_in_address() -> Round? { Round.of(try (try router.query("round")).to_int()) }
 
 pub fn open_round(number: Round) {
   show_answer.stop()
+  if @is_night { @fair_set_aside = @fair.take() }
   @round = number
   @dealt = deal(number)
   @go = kept.load(number)
-  set_out(@go)
+  set_out(@go.game(@dealt), @go.chosen)
+}
+
+pub fn open_night() {
+  if @is_night { return }
+  show_answer.stop()
+  @fair = @fair_set_aside.take() else Fair.open()
+  set_out_night()
 }
 
 pub fn start_over() {
@@ -75,17 +107,27 @@ pub fn start_over() {
 // The aims are kept, so that what was learned from one go isn't lost to the next.
 fn clear_floor() {
   fresh = Go(aims: @go.aims)
-  set_out(fresh)
+  set_out(fresh.game(@dealt), fresh.chosen)
   keep(fresh)
 }
 
-fn set_out(resumed: Go) {
+fn set_out_night() {
+  night = @fair?.night else panic("the player is in a night")
+  @dealt = night.dealt
+  set_out(night.game, night.chosen)
+}
+
+fn set_out(take resumed: Game, pick: Hoop) {
   toss.stop()
   @is_shown = false
   @airborne = none
-  @game = resumed.game(@dealt)
-  @chosen = resumed.chosen
-  @message = words.welcome(@game, @dealt.breeze)
+  @game = resumed
+  @chosen = pick
+  @message = welcome()
+}
+
+fn welcome() -> Text {
+  if @fair is some(fair) { words.night_welcome(fair.night) } else { words.welcome(@game, @dealt.breeze) }
 }
 
 // Only a change is saved, since another tab may have a later go. The controls still move behind the
@@ -95,15 +137,24 @@ fn keep(take changed: Go) {
   @go = changed
 }
 
-task keep_round_in_address {
-  restart on @round
+fn press_at_fair(press: Press) {
+  edit visit = @fair else panic("the player is in a night")
+  visit.press(press)
+}
 
-  router.replace("?round={@round}")
+task keep_place_in_address {
+  restart on @round, @is_night
+
+  if @is_night { router.replace("?night") } else { router.replace("?round={@round}") }
 }
 
 pub fn choose(hoop: Hoop) {
   @chosen = hoop
-  if not @is_shown { keep_with_pick(@go, @game.in_air) }
+  if @fair is some(fair) {
+    press_at_fair(:pick(if @game.in_air == hoop { fair.night.game.hoop_after(hoop) } else { hoop }))
+  } else if not @is_shown {
+    keep_with_pick(@go, @game.in_air)
+  }
 }
 
 // A hoop that lands well gives way to the next, but a player who has picked up another keeps it.
@@ -119,6 +170,7 @@ fn keep_with_pick(take changed: Go, in_air: Hoop?) {
 
 pub fn set_aim(new_aim: Aim) {
   if @is_shown { return }
+  if @is_night { return press_at_fair(:aim(@chosen, new_aim)) }
   var changed = @go
   changed.aims[Int(@chosen)] = new_aim
   keep(changed)
@@ -128,30 +180,64 @@ pub action toss() {
   skip if running
 
   if not @can_toss { return }
-  var changed = @go
-  changed.toss(@chosen)
-  keep_with_pick(changed, @chosen)
+  if @is_night {
+    @fair_before_toss = @fair
+    press_at_fair(:move(:toss(@chosen, @aim)))
+  } else {
+    var changed = @go
+    changed.toss(@chosen)
+    keep_with_pick(changed, @chosen)
+  }
+
   await throw(@chosen, @aim)
-  @chosen = @go.chosen
+  @chosen = @fair?.night.chosen else @go.chosen
 }
 
 // A won go ends once its card can be seen, whether it was won just now or picked up already won.
 task end_won_go {
   run while tab.visible
-  restart on @round, @is_won
+  restart on @round, @is_night, @is_won
 
-  if @is_shown or not @game.is_won() { return }
+  if @is_shown or @fair is not none or not @game.is_won() { return }
   kept.forget(@round, @go)
   record_win(@round, @game)
 }
 
 pub fn hint() {
   if not @can_hint { return }
-  var changed = @go
-  changed.buy_hint(@chosen)
-  keep(changed)
+  if @is_night {
+    press_at_fair(:move(:hint(@chosen)))
+  } else {
+    var changed = @go
+    changed.buy_hint(@chosen)
+    keep(changed)
+  }
+
   @game.buy_hint(@chosen)
   @message = "The band shows where the stallholder's {@chosen.name} hoop lay. That cost a toss."
+}
+
+pub action ask_to_walk_on() {
+  skip if running
+
+  if not @can_toss { return }
+  is_sure = await dialog.confirm(
+    "Are you sure you want to walk on?",
+    detail: "You'll give up this stall for good, with no prize.",
+    accept: "Give it up",
+    decline: "Keep playing",
+    is_destructive: true,
+  )
+
+  if is_sure { move_on(:move(:walk_on)) }
+}
+
+pub fn next_stall() { move_on(:move(:next_stall)) }
+pub fn next_night() { move_on(:next_night) }
+
+fn move_on(press: Press) {
+  press_at_fair(press)
+  set_out_night()
 }
 
 // Plays the three tosses that the labels were dealt from.

@@ -1,9 +1,10 @@
 // What a player does, for the page's tests.
 import test_tabs { BrowserTab, becomes_true, css, open_tab }
 import ./aim { Aim }
-import ./dealer { Round, deal }
+import ./dealer { Deal, NightNumber, Round, StallNumber, deal, deal_stall }
 import ./hoops { Hoop }
 import ./onlooker { attribute }
+import ./samples { scripted_toss }
 
 // This falls in the near right corner, clear of every bottle in the first round.
 pub const wild_aim = Aim { direction: 80, arc: 72, strength: 15 }
@@ -55,4 +56,52 @@ pub fn state_of_play(tab: BrowserTab) -> List<Text> {
 
 pub fn win(tab: BrowserTab, round: Round = 1) {
   for hoop in Hoop.all { toss_well(tab, hoop, round: round) }
+}
+
+pub fn open_night(browser: Str = "tab") -> BrowserTab {
+  tab = open_stall(browser: browser)
+  tab.click("Night at the fair")
+  tab
+}
+
+// The night, the stall, the purse, the tickets and the best night's tickets.
+pub fn night_bar(tab: BrowserTab) -> List<Text> { tab.texts(css(".night-bar dd")) }
+
+pub fn purse(tab: BrowserTab) -> Text { night_bar(tab)[2] }
+
+// The deal of the stall that the bar names.
+pub fn stall_deal(tab: BrowserTab) -> Deal {
+  bar = night_bar(tab)
+  night = NightNumber.of(bar[0].to_int() else 0) else panic("the bar names a night")
+  deal_stall(night, StallNumber.of(bar[1][..1].to_int() else 0) else panic("and a stall"))
+}
+
+// Plays on by a script, which has the same letters as those for `samples.played`.
+pub fn play_night(tab: BrowserTab, script: Str) {
+  for letter in script.replace(" ", "").bytes {
+    match letter {
+      '?' => tab.click("Hint (+1 toss)")
+      'w' => for button in ["Walk on", "Give it up"] { tab.click(button) }
+      'n' => tab.click("Next stall")
+      else => {
+        (hoop, aim) = scripted_toss(stall_deal(tab), letter)
+        toss(tab, hoop, aim)
+      }
+    }
+  }
+}
+
+pub fn closing_card(tab: BrowserTab) -> List<Text> { tab.texts(css(".closing :is(li, .total, .best)")) }
+
+// All that shows of a night, but for the message. Looking presses nothing.
+pub fn picture(tab: BrowserTab) -> List<Text> {
+  var seen = night_bar(tab) + tally(tab) + readings(tab) + on_offer(tab)
+  seen += tab.texts(css(":is(.plan li, #toss, .finish)"))
+  for hoop in Hoop.all {
+    for shape in ["#plan .lying .hoop-{hoop.name} .paint", "#plan .hint.hoop-{hoop.name}"] {
+      seen.push(if tab.count(css(shape)) == 0 { "none" } else { attribute(tab, shape, "d") })
+    }
+  }
+
+  seen
 }

@@ -2,13 +2,13 @@
 // origin.
 import ./prizes { Prize }
 
-pub view PrizeShelf(within_reach: Prize?) {
+pub view PrizeShelf(within_reach: [Prize]) {
   <g class="shelf" transform="translate(0 206)">
     <rect class="plank" x="-330" width="660" height="34" rx="5"/>
     for prize in Prize.all {
       <g
         class="offer"
-        class.gone={not (within_reach is some(best) and Int(prize) >= Int(best))}
+        class.gone={not within_reach.has(prize)}
         transform="translate({Int(prize) * 220 - 220} 0)"
       >
         <g transform="scale(0.92)"><Toy prize={prize}/></g>

@@ -13,6 +13,14 @@ pub table prize_for(tosses: Int) -> Prize {
   else  => :lollipop
 }
 
+// The prizes for finishing on any count from `fewest` to `most`, which is none if there's no limit.
+pub fn prizes_between(fewest: Int, most: Int?) -> List<Prize> {
+  Prize.all.filter(
+    prize => Int(prize) >= Int(prize_for(fewest))
+      and (most is none or most is some(limit) and max(fewest, prize.fewest_tosses) <= limit)
+  )
+}
+
 // The fewest tosses for each round that has been won.
 pub data Scores { fewest: Map<Int, Int> = Map() }
 pub Scores is Json

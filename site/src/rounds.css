@@ -1,4 +1,4 @@
-nav { display: flex; gap: 4px }
+nav { display: flex; gap: 4px; min-width: 0 }
 
 button {
   position: relative;
@@ -20,5 +20,5 @@ button[aria-current=true] { color: var(--ink); background: var(--gold); border-c
 .won { position: absolute; top: -12px; right: -7px; z-index: 1; width: 25px; height: 25px }
 
 @media (max-width: 860px) {
-  nav { order: 1; flex-basis: 100%; min-width: 0; gap: 3px }
+  nav { order: 1; flex-basis: 100%; gap: 3px }
 }

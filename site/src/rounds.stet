@@ -8,6 +8,8 @@ const row_size = 9
 
 fn first_in_row(round: Round) -> Int { (round - 1) / row_size * row_size + 1 }
 
+fn is_open(round: Int) -> Bool { round == play.round and not play.is_night }
+
 pub view RoundPicker() {
   // Turning the row opens no round, so the go stays in view.
   var first = first_in_row(play.round)
@@ -19,7 +21,7 @@ pub view RoundPicker() {
   }
 
   fn go_to(number: Int) {
-    if Round.of(number) is some(round) and round != play.round { play.open_round(round) }
+    if Round.of(number) is some(round) and not is_open(round) { play.open_round(round) }
   }
 
   <nav aria-label="Rounds">
@@ -38,7 +40,7 @@ pub view RoundPicker() {
         aria-label={
           if prize is some(won) { "Round {round}, {won.title} won" } else { "Round {round}" }
         }
-        aria-current={round == play.round}
+        aria-current={is_open(round)}
         on.click={go_to(round)}
       >
         "{round}"

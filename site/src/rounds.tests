@@ -90,12 +90,12 @@ test "only a button that offers a new go ends the one that's under way" {
   toss(tab, :red, wild_aim)
   before = state_of_play(tab)
 
-  // That leaves Toss, Show me, Start over and the other eight rounds.
+  // That leaves Toss, Show me, Start over, the night and the other eight rounds.
   harmless = [
     "Round 14", "Hint (+1 toss)", "Sound", "How to play", "Yellow hoop", "Blue hoop", "Red hoop",
     "Earlier rounds", "Later rounds",
   ]
-  expect tab.count(css("button")) == harmless.size + 11
+  expect tab.count(css("button")) == harmless.size + 12
   for button in harmless {
     tab.press_in(button, "enter")
     tab.press("escape")

@@ -34,27 +34,30 @@ pub fn random_aim(edit rng: Rng) -> Aim {
   Aim { direction: rng.between(-80, 80), arc: rng.between(30, 75), strength: rng.between(0, 100) }
 }
 
-// A toss that leaves the hoop wrong: it's another hoop's, which some bottle tells apart.
-pub fn bad_aim(dealt: Deal, hoop: Hoop) -> Aim {
+// The letters r, y and b are the stallholder's own tosses. R, Y and B are bad ones, which are made
+// with the aim of a hoop that belongs around other bottles.
+pub fn scripted_toss(dealt: Deal, letter: u8) -> (Hoop, Aim) {
+  index = "rybRYB".bytes.find(letter) else panic("that's no toss")
+  hoop = Hoop.all[index % 3]
+  if index < 3 { return (hoop, dealt.aims[index]) }
   other = Hoop.all.first_where(
     each => dealt.puzzle.bottles.any(bottle => bottle.label.has(each) != bottle.label.has(hoop))
   )
 
-  dealt.aims[Int(other else panic("the hoops aren't all alike"))]
+  (hoop, dealt.aims[Int(other else panic("the hoops aren't all alike"))])
 }
 
-// Plays on by a script, in which r, y and b are right tosses, R, Y and B are bad ones, ? is a hint
-// for red, w walks on, and n goes to the next stall.
+// Plays on by a script of tosses, in which ? buys a hint for the hoop that's picked, w walks on,
+// and n goes to the next stall.
 pub fn played(take night: Night, script: Str) -> Night {
   for letter in script.replace(" ", "").bytes {
     night.make(match letter {
-      '?' => :hint(:red)
+      '?' => :hint(night.chosen)
       'w' => :walk_on
       'n' => :next_stall
       else => {
-        index = "rybRYB".bytes.find(letter) else panic("that's no move")
-        hoop = Hoop.all[index % 3]
-        :toss(hoop, if index < 3 { night.dealt.aims[index] } else { bad_aim(night.dealt, hoop) })
+        (hoop, aim) = scripted_toss(night.dealt, letter)
+        :toss(hoop, aim)
       }
     })
   }

@@ -28,7 +28,7 @@ pub view Stall() {
     aria-label="The stall. {breeze_words(play.dealt.breeze)}."
   >
     <Booth/>
-    if not play.is_won { <PrizeShelf within_reach={play.prize_within_reach}/> }
+    if not play.is_won { <PrizeShelf within_reach={play.prizes_within_reach}/> }
     <Regions camera={:front} game={play.game}/>
     <Hints camera={:front} game={play.game}/>
     for index, bottle in play.game.puzzle.bottles key index {

@@ -1,8 +1,10 @@
 // The sentences that the page says about a game.
 import ./aim { Aim }
+import ./dealer { last_stall }
 import ./flight { Breeze, Flight }
 import ./game { Game, Slips }
 import ./hoops { Arrangement, Hoop, Label }
+import ./night { Night }
 import ./puzzle { Bottle }
 
 pub fn opening(breeze: Breeze) -> Text {
@@ -19,6 +21,23 @@ pub fn welcome(game: Game, breeze: Breeze) -> Text {
   }
 
   "Your go has been picked up again, with {game.tosses.with_noun("toss", "tosses")} so far."
+}
+
+pub fn night_welcome(night: Night) -> Text {
+  if night.is_over() { return "Night {night.number} is over." }
+  if night.game.tosses == 0 { return "Stall {night.stall}. {opening(night.dealt.breeze)}" }
+  "Your night has been picked up again, with {night.purse.with_noun("toss", "tosses")} in the purse."
+}
+
+pub fn tickets(count: Int) -> Text { count.with_noun("ticket", "tickets") }
+
+pub fn score(won: Int, left: Int) -> Text { "{tickets(won)}, with {left.with_noun("toss", "tosses")} left" }
+
+// Why a night is over.
+pub fn closing(night: Night) -> Text {
+  if night.prizes.size == last_stall { return "That was the last stall." }
+  if night.prizes.size == night.stall { return "The purse can't pay for another stall." }
+  "The purse can't pay for the hoops that aren't right yet."
 }
 
 pub fn breeze_words(breeze: Breeze) -> Text {
