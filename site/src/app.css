@@ -43,7 +43,9 @@ h1 { flex: 1; margin: 0; white-space: nowrap; font-size: 1.6rem; color: var(--cr
   box-shadow: 0 0 0 3px var(--gold), 0 20px 60px #0009;
 }
 
-.message { grid-area: message; position: relative; margin: 0; color: var(--cream); min-height: 3em; font-size: 1.02rem; text-align: center }
+.notes { grid-area: message }
+.unkept { margin: 0 0 4px; color: var(--bad); font-size: 0.92rem; font-weight: bold; text-align: center }
+.message { position: relative; margin: 0; color: var(--cream); min-height: 3em; font-size: 1.02rem; text-align: center }
 
 aside {
   grid-area: side;

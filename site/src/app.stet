@@ -1,6 +1,7 @@
 import icons { Icon }
 import widgets/dialog
 import ./controls { Controls }
+import ./fair { Fair }
 import ./finish { Card }
 import ./go { Go }
 import ./help { Help }
@@ -14,7 +15,7 @@ import ./stall { Stall }
 import ./kept
 
 // Whatever a handler does, a score is saved only by `record_win`, which needs a game that's won.
-claim never uses Storage.set except [play.record_win, sound.toggle_mute, kept.save, kept.forget]
+claim never uses Storage.set except [play.record_win, sound.toggle_mute, kept.save, kept.forget, Fair.open, Fair.press]
 
 // The stallholder's tosses never enter the player's go.
 claim never uses Go.toss except [play.toss]
@@ -32,7 +33,12 @@ view Page() {
       <Stall/>
       if play.has_card { <Card/> }
     </div>
-    <p class="message" role="status">{play.message}</p>
+    <div class="notes">
+      if play.is_unkept {
+        <p class="unkept" role="alert">"This browser won't save, so this night can't be kept."</p>
+      }
+      <p class="message" role="status">{play.message}</p>
+    </div>
     <aside>
       <Plan/>
       <Controls/>

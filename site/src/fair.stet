@@ -1,14 +1,31 @@
-// The night that's under way, and the best one so far.
+// The night that's under way and the best one so far, as the browser keeps them.
 import ./aim { Aim }
+import ./dealer { NightNumber }
+import ./diary { Diary, impossible_nights }
 import ./hoops { Hoop }
 import ./night { Move, Night }
 import ./outcome { Outcome, better }
 
+// Each has its own key, so that damage to the night harms neither of the others.
+const night_key = "fair/night"
+const begun_key = "fair/begun"
+const best_key = "fair/best"
+
 pub type Press = move(Move) | aim(Hoop, Aim) | pick(Hoop) | next_night
 
-pub type Fair { pub readonly night: Night, pub readonly best: Outcome? }
+pub type Fair {
+  pub readonly night: Night,
+  pub readonly best: Outcome?,
+  pub readonly is_kept: Bool = true,
+}
 
-pub fn Fair.open() -> Fair { Fair { night: Night(1), best: none } }
+// Picks up the night that's under way, or begins one.
+pub fn Fair.open() -> Fair {
+  best = kept_best()
+  var fair = Fair { night: Texts.read().night_to_play(best), best }
+  fair.save()
+  fair
+}
 
 pub fn Fair.press(edit self, press: Press) {
   match press {
@@ -18,5 +35,52 @@ pub fn Fair.press(edit self, press: Press) {
     :next_night => if @night.is_over() { @night = Night(@night.number + 1) }
   }
 
+  @save()
+}
+
+fn Fair.save(edit self) {
   @best = better(@best, Outcome.of_night(@night))
+  has_best = if @best is some(best) { put(best_key, best.text()) } else { true }
+  diary = Diary.of(@night)
+  has_night = put(night_key, diary.text())
+
+  // If a night with fewer moves stayed behind, picking it up would give their tosses back.
+  if not has_night and not (Texts.read().diary() is some(older) and older.follows(diary)) {
+    _ = Storage.set(:local, night_key, none)
+  }
+
+  has_number = put(begun_key, "{@night.number}")
+  @is_kept = has_best and has_night and has_number
+}
+
+fn put(key: Str, text: Str) -> Bool {
+  Storage.get(:local, key) == text or Storage.set(:local, key, text)
+}
+
+fn kept_best() -> Outcome? { Outcome.from_text(try Storage.get(:local, best_key)) }
+
+// What the browser holds of a night, which may be anything at all.
+data Texts { night: Text?, begun: Text? }
+
+fn Texts.read() -> Texts {
+  Texts { night: Storage.get(:local, night_key), begun: Storage.get(:local, begun_key) }
+}
+
+fn Texts.last_begun(self) -> NightNumber? {
+  number = try (try @begun).to_int()
+  if number < impossible_nights { NightNumber.of(number) } else { none }
+}
+
+// Nights are played in order. One is saved just before its number is, so it may be one ahead.
+fn Texts.diary(self) -> Diary? {
+  diary = try Diary.from_text(try @night)
+  last = @last_begun() else return diary
+  if last <= diary.number <= last + 1 { diary } else { none }
+}
+
+// A night that can't be picked up is dropped, and the next one begins.
+fn Texts.night_to_play(self, best: Outcome?) -> Night {
+  diary = @diary()
+  if diary is some(found) and found.replay() is some(night) { return night }
+  Night((@last_begun() else diary?.number else best?.number else 0) + 1)
 }

@@ -26,6 +26,7 @@ pub var round: Round = round_in_address() else Round.of(@scores.first_unwon()) e
 var fair: Fair? = if router.query("night") is none { none } else { Fair.open() }
 var fair_set_aside: Fair? = none
 pub live is_night = @fair is not none
+pub live is_unkept = @fair?.is_kept == false
 
 // The night on show waits for a toss that's in the air, so that nothing gives its landing away.
 var fair_before_toss: Fair? = none
