@@ -15,7 +15,15 @@ import ./stall { Stall }
 import ./kept
 
 // Whatever a handler does, a score is saved only by `record_win`, which needs a game that's won.
-claim never uses Storage.set except [play.record_win, sound.toggle_mute, kept.save, kept.forget, Fair.open, Fair.press]
+claim never uses Storage.set except [
+  play.record_win,
+  sound.toggle_mute,
+  kept.save,
+  kept.forget,
+  Fair.open,
+  Fair.catch_up,
+  Fair.press,
+]
 
 // The stallholder's tosses never enter the player's go.
 claim never uses Go.toss except [play.toss]

@@ -1,4 +1,4 @@
-// The night that's under way and the best one so far, as the browser keeps them.
+// The night that's under way and the best one so far, as the browser keeps them for all its tabs.
 import ./aim { Aim }
 import ./dealer { NightNumber }
 import ./diary { Diary, impossible_nights }
@@ -17,17 +17,42 @@ pub type Fair {
   pub readonly night: Night,
   pub readonly best: Outcome?,
   pub readonly is_kept: Bool = true,
+  // What the browser held when this tab last looked or saved. Any change is another tab's.
+  seen: Texts,
 }
 
 // Picks up the night that's under way, or begins one.
 pub fn Fair.open() -> Fair {
-  best = kept_best()
-  var fair = Fair { night: Texts.read().night_to_play(best), best }
+  (seen, best) = (Texts.read(), kept_best())
+  var fair = Fair { night: seen.night_to_play(best, none), best, seen }
   fair.save()
   fair
 }
 
-pub fn Fair.press(edit self, press: Press) {
+// Takes up what other tabs have done, and gives true if this one was behind. If the night has gone,
+// the next isn't saved until it's played, since a tab that couldn't save may still be in the last.
+pub fn Fair.catch_up(edit self) -> Bool {
+  @best = better(@best, kept_best())
+  texts = Texts.read()
+  if texts == @seen { return false }
+  @seen = texts
+  found = texts.night_to_play(@best, @night)
+  if found == @night { return false }
+
+  // Going back to fewer moves would give their tosses back.
+  if found.moves.size < @night.moves.size and Diary.of(@night).follows(Diary.of(found)) {
+    @save()
+    return false
+  }
+
+  @night = found
+  @is_kept = true
+  true
+}
+
+// Gives false if this tab was behind. The press then does nothing but catch up.
+pub fn Fair.press(edit self, press: Press) -> Bool {
+  if @catch_up() { return false }
   match press {
     :move(move) => @night.make(move)
     :aim(hoop, aim) => @night.aims[Int(hoop)] = aim
@@ -36,6 +61,7 @@ pub fn Fair.press(edit self, press: Press) {
   }
 
   @save()
+  true
 }
 
 fn Fair.save(edit self) {
@@ -44,12 +70,15 @@ fn Fair.save(edit self) {
   diary = Diary.of(@night)
   has_night = put(night_key, diary.text())
 
-  // If a night with fewer moves stayed behind, picking it up would give their tosses back.
-  if not has_night and not (Texts.read().diary() is some(older) and older.follows(diary)) {
-    _ = Storage.set(:local, night_key, none)
+  if has_night {
+    @seen.night = diary.text()
+  } else if not (@seen.diary() is some(older) and older.follows(diary)) {
+    // If a night with fewer moves stayed behind, picking it up would give their tosses back.
+    if Storage.set(:local, night_key, none) { @seen.night = none }
   }
 
   has_number = put(begun_key, "{@night.number}")
+  if has_number { @seen.begun = "{@night.number}" }
   @is_kept = has_best and has_night and has_number
 }
 
@@ -79,8 +108,8 @@ fn Texts.diary(self) -> Diary? {
 }
 
 // A night that can't be picked up is dropped, and the next one begins.
-fn Texts.night_to_play(self, best: Outcome?) -> Night {
+fn Texts.night_to_play(self, best: Outcome?, known: Night?) -> Night {
   diary = @diary()
-  if diary is some(found) and found.replay() is some(night) { return night }
+  if diary is some(found) and found.replay(known: known) is some(night) { return night }
   Night((@last_begun() else diary?.number else best?.number else 0) + 1)
 }

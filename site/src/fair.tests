@@ -2,22 +2,13 @@
 import test_tabs { BrowserTab, css, role, wait }
 import ./dealer { deal }
 import ./player {
-  closing_card, message, night_bar, open_night, open_stall, picture, play_night, purse, set_aim,
-  stall_deal, tally, toss, toss_well, wild_aim,
+  closing_card, hoops_down, launch, message, night_bar, open_night, open_stall, picture, play_night,
+  purse, set_aim, stall_deal, tally, toss, toss_well, wild_aim,
 }
 
 with test_tabs
 
 const warning = "This browser won't save, so this night can't be kept."
-
-fn hoops_down(tab: BrowserTab) -> Int { tab.count(css("#stall .lying")) }
-
-fn launch(tab: BrowserTab, hoop: Hoop, aim: Aim) {
-  set_aim(tab, hoop, aim)
-  tab.click(css("#toss"))
-  wait(300ms)
-  expect message(tab) == "{hoop.title} is in the air…"
-}
 
 fn kept_under(tab: BrowserTab, is_wanted: fn(Str) -> Bool) -> List<(Text, Text?)> {
   tab.stored_keys(:local).filter(key => is_wanted(key)).map(key => (key, tab.stored(:local, key)))

@@ -4,8 +4,8 @@ import ./aim { Aim }
 import ./hoops { Hoop }
 import ./onlooker { attribute }
 import ./player {
-  message, on_offer, open_stall, readings, set_aim, state_of_play, tally, toss, wait_for_landing,
-  wild_aim, win,
+  hoops_down, launch, message, on_offer, open_stall, readings, set_aim, state_of_play, tally, toss,
+  wait_for_landing, wild_aim, win,
 }
 import ./samples { random_aim }
 
@@ -15,8 +15,6 @@ with test_tabs
 const red_aim = Aim { direction: 24, arc: 68, strength: 59 }
 const yellow_aim = Aim { direction: -9, arc: 72, strength: 70 }
 const blue_aim = Aim { direction: -20, arc: 69, strength: 35 }
-
-fn hoops_down(tab: BrowserTab) -> Int { tab.count(css("#stall .lying")) }
 
 fn is_fresh(tab: BrowserTab) -> Bool {
   hoops_down(tab) == 0 and tally(tab)[1] == "0" and message(tab).starts_with("Land each hoop")
@@ -36,13 +34,6 @@ fn whole_go(tab: BrowserTab) -> List<Text> {
 
   tab.click(picked)
   seen
-}
-
-fn launch(tab: BrowserTab, hoop: Hoop, aim: Aim) {
-  set_aim(tab, hoop, aim)
-  tab.click(css("#toss"))
-  wait(300ms)
-  expect message(tab) == "{hoop.title} is in the air…"
 }
 
 fn launch_winning_toss(tab: BrowserTab) {

@@ -11,6 +11,7 @@ import ./game { Game }
 import ./go { Go }
 import ./hoops { Hoop }
 import ./kept
+import ./night { Night }
 import ./prizes { Prize, Scores, prizes_between }
 import ./sound
 import ./words
@@ -51,8 +52,13 @@ pub live aim = if @is_shown { @dealt.aims[Int(@chosen)] } else { @own_aims[Int(@
 pub live is_won = @game.is_won()
 pub live has_card = @is_won or (@landed_fair is some(fair) and fair.night.is_over())
 pub live can_toss = @airborne is none and not @has_card and not @is_shown
+
 pub live can_hint = @can_toss
-  and (if @fair is some(fair) { fair.night.allows(:hint(@chosen)) } else { @game.has_hint_to_sell(@chosen) })
+  and (if @fair is some(fair) {
+    fair.night.allows(:hint(@chosen))
+  } else {
+    @game.has_hint_to_sell(@chosen)
+  })
 
 // A toss comes out of the purse as it leaves the hand.
 pub live purse: Int? = @fair?.night.purse
@@ -96,7 +102,9 @@ pub fn open_round(number: Round) {
 pub fn open_night() {
   if @is_night { return }
   show_answer.stop()
-  @fair = @fair_set_aside.take() else Fair.open()
+  var visit = @fair_set_aside.take() else Fair.open()
+  _ = visit.catch_up()
+  @fair = visit
   set_out_night()
 }
 
@@ -120,6 +128,7 @@ fn set_out_night() {
 
 fn set_out(take resumed: Game, pick: Hoop) {
   toss.stop()
+  ask_to_walk_on.stop()
   @is_shown = false
   @airborne = none
   @game = resumed
@@ -128,7 +137,11 @@ fn set_out(take resumed: Game, pick: Hoop) {
 }
 
 fn welcome() -> Text {
-  if @fair is some(fair) { words.night_welcome(fair.night) } else { words.welcome(@game, @dealt.breeze) }
+  if @fair is some(fair) {
+    words.night_welcome(fair.night)
+  } else {
+    words.welcome(@game, @dealt.breeze)
+  }
 }
 
 // Only a change is saved, since another tab may have a later go. The controls still move behind the
@@ -138,9 +151,38 @@ fn keep(take changed: Go) {
   @go = changed
 }
 
-fn press_at_fair(press: Press) {
+// Gives false if the picture was out of date, and then only brings it up to date.
+fn press_at_fair(press: Press) -> Bool {
   edit visit = @fair else panic("the player is in a night")
-  visit.press(press)
+  shown = visit.night
+  if visit.press(press) { return true }
+  show_changes_since(shown)
+  false
+}
+
+// Gives true if the picture was out of date.
+fn catch_up() -> Bool {
+  edit visit = @fair else return false
+  shown = visit.night
+  if not visit.catch_up() { return false }
+  show_changes_since(shown)
+  true
+}
+
+// Another tab's aiming doesn't cut short a toss or a question here, but its moves do.
+fn show_changes_since(shown: Night) {
+  night = @fair?.night else panic("the player is in a night")
+  if night.number != shown.number or night.moves != shown.moves { return set_out_night() }
+  if @airborne is none { @chosen = night.chosen }
+}
+
+live other_tabs = storage.watch("fair/", on.outside_change: { _ = catch_up() })
+
+// A tab that the browser has put to sleep hears nothing.
+task catch_up_when_seen {
+  run while tab.visible
+
+  _ = catch_up()
 }
 
 task keep_place_in_address {
@@ -152,7 +194,9 @@ task keep_place_in_address {
 pub fn choose(hoop: Hoop) {
   @chosen = hoop
   if @fair is some(fair) {
-    press_at_fair(:pick(if @game.in_air == hoop { fair.night.game.hoop_after(hoop) } else { hoop }))
+    _ = press_at_fair(
+      :pick(if @game.in_air == hoop { fair.night.game.hoop_after(hoop) } else { hoop })
+    )
   } else if not @is_shown {
     keep_with_pick(@go, @game.in_air)
   }
@@ -171,10 +215,13 @@ fn keep_with_pick(take changed: Go, in_air: Hoop?) {
 
 pub fn set_aim(new_aim: Aim) {
   if @is_shown { return }
-  if @is_night { return press_at_fair(:aim(@chosen, new_aim)) }
-  var changed = @go
-  changed.aims[Int(@chosen)] = new_aim
-  keep(changed)
+  if @is_night {
+    _ = press_at_fair(:aim(@chosen, new_aim))
+  } else {
+    var changed = @go
+    changed.aims[Int(@chosen)] = new_aim
+    keep(changed)
+  }
 }
 
 pub action toss() {
@@ -183,7 +230,7 @@ pub action toss() {
   if not @can_toss { return }
   if @is_night {
     @fair_before_toss = @fair
-    press_at_fair(:move(:toss(@chosen, @aim)))
+    if not press_at_fair(:move(:toss(@chosen, @aim))) { return }
   } else {
     var changed = @go
     changed.toss(@chosen)
@@ -207,7 +254,7 @@ task end_won_go {
 pub fn hint() {
   if not @can_hint { return }
   if @is_night {
-    press_at_fair(:move(:hint(@chosen)))
+    if not press_at_fair(:move(:hint(@chosen))) { return }
   } else {
     var changed = @go
     changed.buy_hint(@chosen)
@@ -221,7 +268,7 @@ pub fn hint() {
 pub action ask_to_walk_on() {
   skip if running
 
-  if not @can_toss { return }
+  if not @can_toss or catch_up() { return }
   is_sure = await dialog.confirm(
     "Are you sure you want to walk on?",
     detail: "You'll give up this stall for good, with no prize.",
@@ -237,8 +284,7 @@ pub fn next_stall() { move_on(:move(:next_stall)) }
 pub fn next_night() { move_on(:next_night) }
 
 fn move_on(press: Press) {
-  press_at_fair(press)
-  set_out_night()
+  if press_at_fair(press) { set_out_night() }
 }
 
 // Plays the three tosses that the labels were dealt from.

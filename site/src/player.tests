@@ -1,5 +1,5 @@
 // What a player does, for the page's tests.
-import test_tabs { BrowserTab, becomes_true, css, open_tab }
+import test_tabs { BrowserTab, becomes_true, css, open_tab, wait }
 import ./aim { Aim }
 import ./dealer { Deal, NightNumber, Round, StallNumber, deal, deal_stall }
 import ./hoops { Hoop }
@@ -39,9 +39,18 @@ pub fn toss(tab: BrowserTab, hoop: Hoop, aim: Aim) {
   wait_for_landing(tab)
 }
 
+pub fn launch(tab: BrowserTab, hoop: Hoop, aim: Aim) {
+  set_aim(tab, hoop, aim)
+  tab.click(css("#toss"))
+  wait(300ms)
+  expect message(tab) == "{hoop.title} is in the air…"
+}
+
 pub fn toss_well(tab: BrowserTab, hoop: Hoop, round: Round = 1) {
   toss(tab, hoop, deal(round).aims[Int(hoop)])
 }
+
+pub fn hoops_down(tab: BrowserTab) -> Int { tab.count(css("#stall .lying")) }
 
 pub fn tally(tab: BrowserTab) -> List<Text> { tab.texts(css(".tally dd")) }
 
@@ -91,7 +100,9 @@ pub fn play_night(tab: BrowserTab, script: Str) {
   }
 }
 
-pub fn closing_card(tab: BrowserTab) -> List<Text> { tab.texts(css(".closing :is(li, .total, .best)")) }
+pub fn closing_card(tab: BrowserTab) -> List<Text> {
+  tab.texts(css(".closing :is(li, .total, .best)"))
+}
 
 // All that shows of a night, but for the message. Looking presses nothing.
 pub fn picture(tab: BrowserTab) -> List<Text> {

@@ -1,10 +1,10 @@
 // What a win earns, and the best that the player has done in each round.
 import json { Json }
 
-pub table Prize | title: Str | terms: Str | fewest_tosses: Int | tickets: Int {
-  bear          | "bear"     | "3 tosses" | 3 | 5
-  duck          | "duck"     | "4 to 6" | 4 | 3
-  lollipop      | "lollipop" | "7 or more" | 7 | 1
+pub table Prize | title: Str | terms: Str  | fewest_tosses: Int | tickets: Int {
+  bear          | "bear"     | "3 tosses"  | 3                  | 5
+  duck          | "duck"     | "4 to 6"    | 4                  | 3
+  lollipop      | "lollipop" | "7 or more" | 7                  | 1
 }
 
 pub table prize_for(tosses: Int) -> Prize {

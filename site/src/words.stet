@@ -31,7 +31,9 @@ pub fn night_welcome(night: Night) -> Text {
 
 pub fn tickets(count: Int) -> Text { count.with_noun("ticket", "tickets") }
 
-pub fn score(won: Int, left: Int) -> Text { "{tickets(won)}, with {left.with_noun("toss", "tosses")} left" }
+pub fn score(won: Int, left: Int) -> Text {
+  "{tickets(won)}, with {left.with_noun("toss", "tosses")} left"
+}
 
 // Why a night is over.
 pub fn closing(night: Night) -> Text {
