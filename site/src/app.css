@@ -44,7 +44,7 @@ h1 { flex: 1; margin: 0; white-space: nowrap; font-size: 1.6rem; color: var(--cr
 }
 
 .notes { grid-area: message }
-.unkept { margin: 0 0 4px; color: var(--bad); font-size: 0.92rem; font-weight: bold; text-align: center }
+.unkept { position: relative; margin: 0 0 4px; color: var(--bad); font-size: 0.92rem; font-weight: bold; text-align: center }
 .message { position: relative; margin: 0; color: var(--cream); min-height: 3em; font-size: 1.02rem; text-align: center }
 
 aside {

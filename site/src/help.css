@@ -1,6 +1,7 @@
 .help { width: min(36rem, 100% - 24px); color: var(--cream); background: var(--panel) }
 header { display: flex; align-items: center; justify-content: space-between }
 h2 { margin: 0; font: bold 1.4rem var(--font-heading) }
+h3 { margin: 0 0 6px; font: bold 1.1rem var(--font-heading) }
 p, li { color: var(--cream) }
 
 .examples { display: grid; grid-template-columns: repeat(3, 1fr); gap: 10px; text-align: center }

@@ -29,6 +29,21 @@ pub view Help(on.close) {
       </li>
       <li>"Toss any hoop again, as often as you like. The same toss always lands the same way."</li>
     </ul>
+    <h3>"A night at the fair"</h3>
+    <ul>
+      <li>
+        "The numbered rounds are for practice. A night has five stalls, and one purse of 22 tosses for them all. Each toss and each hint takes one."
+      </li>
+      <li>
+        "A bear is worth 5 tickets, a duck 3 and a lollipop 1. There's no starting over, but you can walk on, which gives up a stall for good."
+      </li>
+      <li>
+        "The night ends after the fifth stall, or when the purse holds fewer tosses than there are hoops not yet right."
+      </li>
+      <li>
+        "You play each night once, and can leave it and come back. Your best has the most tickets, and then the most tosses left."
+      </li>
+    </ul>
     <shortcuts.Sheet class="keys" commands={keys.commands}/>
   </dialog.Dialog>
 }

@@ -1,8 +1,8 @@
 // A night as it's played on the page, in one tab.
 import test_tabs { BrowserTab, css, wait }
 import ./player {
-  closing_card, message, night_bar, on_offer, open_night, play_night, purse, readings, set_aim,
-  stall_deal, picture, tally, wait_for_landing, wild_aim,
+  closing_card, open_stall, message, night_bar, on_offer, open_night, play_night, purse, readings,
+  set_aim, stall_deal, picture, tally, wait_for_landing, wild_aim,
 }
 
 with test_tabs
@@ -123,4 +123,58 @@ test "a good toss hands over the next hoop, unless another was picked while it w
   set_aim(tab, :red, wild_aim)
   wait_for_landing(tab)
   expect tab.is_visible("Toss red again") and readings(tab) == ["40° right", "72°", "15%"]
+}
+
+test "a night has a sky in place of the curtain, and the help explains it" {
+  tab = open_stall()
+  expect tab.count(css(":is(.night, .sky)")) == 0
+  tab.click("Night at the fair")
+  expect tab.count(css(".night .sky")) == 1
+  tab.click("How to play")
+  expect tab.is_visible("A night at the fair") and tab.has_text(css("dialog"), "purse of 22 tosses")
+}
+
+const windows = [
+  (320, 720), (390, 800), (768, 1024), (900, 700), (1280, 720), (667, 375), (932, 430),
+]
+
+test "the bar stays in view wherever the player scrolls to aim" {
+  set_time_limit(120s)
+  tab = open_night()
+  for (width, height) in windows {
+    tab.resize(width, height)
+    expect not tab.overflows_horizontally(css("html"))
+    for aimed_with in [css("#plan"), "Strength", css("#stall")] {
+      tab.hover(aimed_with)
+      expect not tab.overflows_horizontally(css(".night-bar"))
+      for figure in tab.bounding_boxes(css(".night-bar dd")) {
+        expect 0.0 <= figure.y and figure.y + figure.height <= F64(height)
+      }
+    }
+  }
+}
+
+test "a night fits the window, with its toss button in view, and its closing card in the stall" {
+  set_time_limit(120s)
+  tab = open_night()
+  for (width, height) in windows.filter(((_, tall)) => tall >= 700) {
+    tab.resize(width, height)
+    button = tab.bounding_box(css("#toss"))
+    expect button.y + button.height <= F64(height)
+  }
+
+  play_night(tab, "wwwww")
+  expect tab.is_focused("Next night")
+  wait(1s)
+  for (width, height) in windows {
+    tab.resize(width, height)
+    (card, stall) = (tab.bounding_box(css(".closing")), tab.bounding_box(css("#stall")))
+    expect card.y + card.height <= stall.y + stall.height
+    expect not tab.overflows_horizontally(css(".closing"))
+  }
+}
+
+test "random play in a night breaks nothing" {
+  set_time_limit(120s)
+  open_night().run_random_steps(40)
 }

@@ -25,7 +25,7 @@ pub view Boards(camera: Camera) {
   }
 }
 
-pub view Booth() {
+pub view Booth(is_night: Bool) {
   <defs>
     <linearGradient id="fold">
       <stop offset="0" stop-color="#35143f"/>
@@ -37,14 +37,32 @@ pub view Booth() {
       <stop offset="1" stop-color="#ffdca0" stop-opacity="0"/>
     </radialGradient>
   </defs>
-  for fold in -9..9 {
-    <rect x={fold * 56} width="57" height="304" fill="url(#fold)"/>
+  if is_night {
+    <Sky/>
+  } else {
+    for fold in -9..9 {
+      <rect x={fold * 56} width="57" height="304" fill="url(#fold)"/>
+    }
   }
   <Boards camera={:front}/>
   <ellipse cy="620" rx="720" ry="480" fill="url(#lamplight)"/>
   <SideWall x={-right}/>
   <SideWall x={right}/>
   <path class="skirting" d={floor_outline(:front)}/>
+}
+
+// At night the curtain is drawn back.
+view Sky() {
+  <rect class="sky" x="-504" width="1008" height="304"/>
+  for star in 0..40 {
+    <circle
+      class="star"
+      cx={star * 367 % 960 - 480}
+      cy={star * star * 53 % 190 + 104}
+      r={2 + star % 2}
+    />
+  }
+  <path class="moon" d="M 404 126 a 42 42 0 1 0 42 56 a 37 37 0 0 1 -42 -56 Z"/>
 }
 
 view SideWall(x: F64) {

@@ -27,7 +27,7 @@ pub view Stall() {
     id="stall"
     aria-label="The stall. {breeze_words(play.dealt.breeze)}."
   >
-    <Booth/>
+    <Booth is_night={play.is_night}/>
     if not play.is_won { <PrizeShelf within_reach={play.prizes_within_reach}/> }
     <Regions camera={:front} game={play.game}/>
     <Hints camera={:front} game={play.game}/>
