@@ -100,7 +100,11 @@ pub fn open_round(number: Round) {
 }
 
 pub fn open_night() {
-  if @is_night { return }
+  if @is_night {
+    _ = catch_up()
+    return
+  }
+
   show_answer.stop()
   var visit = @fair_set_aside.take() else Fair.open()
   _ = visit.catch_up()

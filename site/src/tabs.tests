@@ -39,6 +39,7 @@ test "a press on an out-of-date picture spends nothing and writes nothing, and c
     ("", "Hint (+1 toss)"),
     ("", "Blue hoop"),
     ("", "Arc"),
+    ("", "Night at the fair"),
     ("", "Walk on"),
     ("", "Give it up"),
     ("ryb", "Next stall"),
