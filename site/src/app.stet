@@ -25,6 +25,9 @@ claim never uses Storage.set except [
   Fair.press,
 ]
 
+// A go is saved only by `keep`, which checks that it isn't a night.
+claim never uses kept.save except [play.keep]
+
 // The stallholder's tosses never enter the player's go.
 claim never uses Go.toss except [play.toss]
 

@@ -16,7 +16,14 @@ pub type StallNumber = Int where 1 <= it <= last_stall
 pub type NightNumber = Int where it >= 1
 
 // `aims` are the stallholder's tosses, in the order of Hoop.all.
-pub data Deal { puzzle: Puzzle, breeze: Breeze, aims: List<Aim> }
+pub type Deal {
+  pub readonly puzzle: Puzzle,
+  pub readonly breeze: Breeze,
+  pub readonly aims: List<Aim>,
+}
+  claim @aims.size == 3
+  // The labels come from these tosses: each hoop of the answer lies where the game would lay it.
+  claim @puzzle.answer == toss_all(@aims, @breeze, @puzzle.spots())
 
 // Each bottle stands between `least_gap` and `most_gap` from the nearest hoop, so smaller gaps
 // leave less room for error. `variety` is the fewest different labels.
@@ -41,6 +48,18 @@ pub fn deal_stall(night: NightNumber, stall: StallNumber) -> Deal {
 // The stalls' seeds carry on from the rounds'.
 fn stall_seed(night: NightNumber, stall: StallNumber) -> i128 {
   last_round + i128(night - 1) * last_stall + stall
+}
+
+// No two stalls share a seed, and none has a round's.
+pub proof fn seeds_are_new(
+  night: NightNumber,
+  stall: StallNumber,
+  other_night: NightNumber,
+  other_stall: StallNumber,
+) {
+  claim stall_seed(night, stall) > 999
+  claim (stall_seed(night, stall) == stall_seed(other_night, other_stall))
+    == (night == other_night and stall == other_stall)
 }
 
 fn deal_from(seed: i128, level: Level) -> Deal {
@@ -72,6 +91,8 @@ fn try_deal(edit rng: Rng, level: Level, breeze: Breeze) -> Deal? {
 
 // Picks three lobs around a common middle, so that the hoops tend to overlap.
 fn choose_aims(edit rng: Rng) -> List<Aim> {
+  claim result.size == 3
+
   middle = Vector { x: F64(between(edit rng, -170, 170)), y: F64(between(edit rng, 480, 640)) }
   first_degrees = rng.below(360)
   var aims = List<Aim>()
@@ -86,6 +107,14 @@ fn choose_aims(edit rng: Rng) -> List<Aim> {
 }
 
 fn toss_all(aims: [Aim], breeze: Breeze, bottles: [Spot]) -> Arrangement {
+  require aims.size == 3
+
+  claim every hoop: Hoop {
+    if fly(aims[Int(hoop)], breeze, bottles).end() returns end {
+      result.spot(hoop) == resting_spot(end, bottles)
+    }
+  }
+
   var lying = Arrangement {}
   for index, hoop in Hoop.all {
     lying.put(hoop, resting_spot(fly(aims[index], breeze, bottles).end(), bottles))

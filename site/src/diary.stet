@@ -25,6 +25,13 @@ pub fn Diary.from_text(text: Str) -> Diary? {
   if diary.text() == text and diary.number < impossible_nights { diary } else { none }
 }
 
+// The text of a night that a player could have reached is never changed or dropped by being read.
+pub proof fn reads_back(diary: Diary) {
+  require diary.number < 10_000_000_000
+
+  claim if diary.text() returns text and Diary.from_text(text) returns back { back == diary }
+}
+
 // Whether it's of the same night as the other, and has all of that one's moves.
 pub fn Diary.follows(self, other: Diary) -> Bool {
   @number == other.number
@@ -35,13 +42,19 @@ pub fn Diary.follows(self, other: Diary) -> Bool {
 // Gives none if the rules refuse one of the moves. Dealing is slow, so this carries on from a night
 // that's known already, where it can.
 pub fn Diary.replay(self, known: Night? = none) -> Night? {
+  // Picking a night up adds no move and forgets none.
+  claim if result is some(night) { Diary.of(night) == self }
+
   var night = if known is some(start) and @follows(Diary.of(start)) {
     start
   } else {
     Night(@number)
   }
 
-  for move in @moves[night.moves.size..] {
+  for index in night.moves.size..@moves.size {
+    invariant night.number == @number and night.moves == @moves[..index]
+
+    move = @moves[index]
     if not night.allows(move) { return none }
     night.make(move)
   }

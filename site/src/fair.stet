@@ -11,6 +11,10 @@ const night_key = "fair/night"
 const begun_key = "fair/begun"
 const best_key = "fair/best"
 
+spec fn is_own(key: Str) -> Bool {
+  key == "fair/night" or key == "fair/begun" or key == "fair/best"
+}
+
 pub type Press = move(Move) | aim(Hoop, Aim) | pick(Hoop) | next_night
 
 pub type Fair {
@@ -23,6 +27,8 @@ pub type Fair {
 
 // Picks up the night that's under way, or begins one.
 pub fn Fair.open() -> Fair {
+  claim before Storage.set(_, key, _) { is_own(key) }
+
   (seen, best) = (Texts.read(), kept_best())
   var fair = Fair { night: seen.night_to_play(best, none), best, seen }
   fair.save()
@@ -32,6 +38,9 @@ pub fn Fair.open() -> Fair {
 // Takes up what other tabs have done, and gives true if this one was behind. If the night has gone,
 // the next isn't saved until it's played, since a tab that couldn't save may still be in the last.
 pub fn Fair.catch_up(edit self) -> Bool {
+  claim before Storage.set(_, key, _) { is_own(key) }
+  claim result or @night == old @night
+
   @best = better(@best, kept_best())
   texts = Texts.read()
   if texts == @seen { return false }
@@ -52,6 +61,21 @@ pub fn Fair.catch_up(edit self) -> Bool {
 
 // Gives false if this tab was behind. The press then does nothing but catch up.
 pub fn Fair.press(edit self, press: Press) -> Bool {
+  claim before Storage.set(_, key, _) { is_own(key) }
+  claim result == not (Fair.catch_up returned true)
+
+  // The best night never gets worse.
+  claim better(@best, old @best) == @best
+
+  // A press adds at most its own move, and leaves a night only when it's over, for the next one.
+  claim if result and @night.number == old @night.number {
+    @night.moves == old @night.moves + (if press is :move(move) { [move] } else { [] })
+  }
+
+  claim if result and @night.number != old @night.number {
+    old @night.is_over() and @night.number == old @night.number + 1
+  }
+
   if @catch_up() { return false }
   match press {
     :move(move) => @night.make(move)

@@ -206,7 +206,11 @@ pub fn Game.region_verdict(self, region: Label) -> Verdict? {
   if bottles.all(bottle => bottle.label == region) { :satisfied } else { :pending }
 }
 
-pub fn Game.hoops_to_go(self) -> Int { Hoop.all.count(hoop => not @is_placed_well(hoop)) }
+pub fn Game.hoops_to_go(self) -> Int {
+  claim 0 <= result <= 3 and (result == 0) == @is_won()
+
+  Hoop.all.count(hoop => not @is_placed_well(hoop))
+}
 
 // The count that the player would finish on if every hoop that's still wrong went right next time.
 pub fn Game.best_finish(self) -> Int {

@@ -26,6 +26,20 @@ pub fn Outcome.from_text(text: Str) -> Outcome? {
 fn Outcome.rank(self) -> (Int, Int, Int) { (@tickets, @tosses_left, -@number) }
 
 pub fn better(one: Outcome?, other: Outcome?) -> Outcome? {
+  claim result == one or result == other
+
+  // Neither has more tickets, or as many and more tosses left, or ties and came earlier.
+  claim every entry in [one, other] {
+    if entry is some(night) {
+      result is some(best)
+        and best.tickets >= night.tickets
+        and (best.tickets > night.tickets or best.tosses_left >= night.tosses_left)
+        and (best.tickets > night.tickets
+          or best.tosses_left > night.tosses_left
+          or best.number <= night.number)
+    }
+  }
+
   first = one else return other
   second = other else return one
   if second.rank() > first.rank() { second } else { first }

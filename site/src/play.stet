@@ -151,6 +151,7 @@ fn welcome() -> Text {
 // Only a change is saved, since another tab may have a later go. The controls still move behind the
 // result card, but that go is over.
 fn keep(take changed: Go) {
+  if @is_night { panic("a night never changes a round's go") }
   if changed != @go and not @is_won { kept.save(@round, changed) }
   @go = changed
 }
@@ -317,7 +318,7 @@ fn throw(hoop: Hoop, thrown: Aim) {
 
 pub fn record_win(won: Round, finished: Game) {
   proved require finished.is_won()
-  proved require not @is_shown
+  proved require not @is_shown and @fair is none
 
   @saved_scores.change(it => it.record(won, finished.tosses))
 }

@@ -15,6 +15,18 @@ pub table prize_for(tosses: Int) -> Prize {
 
 // The prizes for finishing on any count from `fewest` to `most`, which is none if there's no limit.
 pub fn prizes_between(fewest: Int, most: Int?) -> List<Prize> {
+  // No prize that can be won is left out, and each that's offered is won by some such count.
+  claim every count: Int {
+    if 3 <= fewest <= count and (most is none or count <= (most else 0)) {
+      result.has(prize_for(count))
+    }
+  }
+
+  claim every prize in result {
+    prize_for(max(fewest, prize.fewest_tosses)) == prize
+      and (most is none or max(fewest, prize.fewest_tosses) <= (most else 0))
+  }
+
   Prize.all.filter(
     prize => Int(prize) >= Int(prize_for(fewest))
       and (most is none or most is some(limit) and max(fewest, prize.fewest_tosses) <= limit)
