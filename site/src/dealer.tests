@@ -72,6 +72,17 @@ test "bottles stand clear of each other and of the walls, from left to right" (r
   }
 }
 
+test "no bottle stands further back than the shelf allows for" (
+  round: Round,
+  night: NightNumber,
+  stall: StallNumber,
+) {
+  set_time_limit(120s)
+  for dealt in [deal(round), deal_stall(night, stall)] {
+    expect dealt.puzzle.spots().all(spot => spot.y <= 1030)
+  }
+}
+
 test "each hoop shares a bottle with another" (round: Round, hoop: Hoop) {
   expect deal(round).puzzle.bottles
     .any(bottle => bottle.label.has(hoop) and bottle.label.hoops() != [hoop])

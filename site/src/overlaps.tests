@@ -2,11 +2,11 @@
 import random { Rng }
 import test_tabs { BrowserTab, css }
 import ./aim { Aim }
-import ./dealer { Deal, Round, deal }
+import ./dealer { Deal, Round, deal, deal_stall }
 import ./flight { fly }
 import ./floor { Spot, resting_spot }
 import ./onlooker { Picture, Place, dots }
-import ./player { open_stall, toss }
+import ./player { open_night, open_stall, play_night, toss }
 import ./samples { random_aim }
 import ./vector { Vector }
 
@@ -112,5 +112,24 @@ test "every label shows, whatever stands in front of it" {
     }
 
     tab.close()
+  }
+}
+
+// The bottle at (-233, 1030) is as far back as any is dealt, so no cap is drawn higher than its.
+test "the words on the shelf are clear of a bottle at the very back" {
+  set_time_limit(120s)
+  tab = open_night()
+  play_night(tab, "wwwww")
+  tab.click("Next night")
+  spots = deal_stall(2, 1).puzzle.spots()
+  expect spots.has(Spot { x: -233, y: 1030 })
+  for spot in spots { expect tab.count(css(Picture.stall.bottle(spot))) == 1 }
+  for (width, height) in [(1280, 720), (390, 800)] {
+    tab.resize(width, height)
+    (terms, caps) = (tab.bounding_boxes(css(".offer text")), tab.bounding_boxes(css(".cap")))
+    expect terms.size == 3 and caps.size == 9
+    for words in terms {
+      for cap in caps { expect words.y + words.height <= cap.y }
+    }
   }
 }

@@ -2,8 +2,9 @@
 // origin.
 import ./prizes { Prize }
 
+// The furthest bottle's cap reaches up to 209, so the shelf fits between that and the awning.
 pub view PrizeShelf(within_reach: [Prize]) {
-  <g class="shelf" transform="translate(0 206)">
+  <g class="shelf" transform="translate(0 172)">
     <rect class="plank" x="-330" width="660" height="34" rx="5"/>
     for prize in Prize.all {
       <g
@@ -11,7 +12,7 @@ pub view PrizeShelf(within_reach: [Prize]) {
         class.gone={not within_reach.has(prize)}
         transform="translate({Int(prize) * 220 - 220} 0)"
       >
-        <g transform="scale(0.92)"><Toy prize={prize}/></g>
+        <g transform="scale(0.74)"><Toy prize={prize}/></g>
         <text y="26">{prize.terms}</text>
       </g>
     }
