@@ -106,6 +106,9 @@ fn Fair.save(edit self) {
   @is_kept = has_best and has_night and has_number
 }
 
+// Whether a night is behind this browser, so that seeing its stalls can't help in it.
+pub fn has_ended(number: NightNumber) -> Bool { Texts.read().has_ended(number, kept_best()) }
+
 fn put(key: Str, text: Str) -> Bool {
   Storage.get(:local, key) == text or Storage.set(:local, key, text)
 }
@@ -136,4 +139,11 @@ fn Texts.night_to_play(self, best: Outcome?, known: Night?) -> Night {
   diary = @diary()
   if diary is some(found) and found.replay(known: known) is some(night) { return night }
   Night((@last_begun() else diary?.number else best?.number else 0) + 1)
+}
+
+fn Texts.has_ended(self, number: NightNumber, best: Outcome?) -> Bool {
+  // A tab that couldn't save this night may still be in it.
+  if @night is none and @last_begun() == number { return best?.number == number }
+  current = @night_to_play(best, none)
+  number < current.number or (number == current.number and current.is_over())
 }

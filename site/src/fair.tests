@@ -5,6 +5,7 @@ import ./player {
   closing_card, hoops_down, launch, message, night_bar, open_night, open_stall, picture, play_night,
   purse, set_aim, stall_deal, tally, toss, toss_well, wild_aim,
 }
+import ./samples { played }
 
 with test_tabs
 
@@ -201,4 +202,29 @@ test "a visit to the plain address opens a round, and begins no night" {
   expect tab.texts(css("[aria-current=true]")) == ["1"] and tab.stored_keys(:local) == ["muted"]
   tab.click("Night at the fair")
   expect night_bar(open_stall()).is_empty()
+}
+
+// Which of the first four nights have ended, in a browser that holds these.
+fn ended(night: Text?, begun: Text?, best: NightNumber? = none) -> List<NightNumber> {
+  nights: List<NightNumber> = [1, 2, 3, 4]
+  outcome = best.map(number => Outcome { number, tickets: 5, tosses_left: 19 })
+  nights.filter(number => Texts { night, begun }.has_ended(number, outcome))
+}
+
+fn third_night(script: Str) -> Text { Diary.of(played(Night(3), script)).text() }
+
+test "a night has ended once it's over or dropped, and not while it's under way or to come" {
+  expect ended(none, none).is_empty()
+  expect ended(third_night(""), "3") == [1, 2]
+  expect ended(third_night("wwww ry"), "3") == [1, 2]
+  expect ended(third_night("wwww ryb"), "3") == [1, 2, 3]
+  expect ended(third_night("R".repeat(20)), "3") == [1, 2, 3]
+  expect ended("not a night", "3") == [1, 2, 3]
+  expect ended(third_night("w"), "damaged") == [1, 2]
+  expect ended(none, none, best: 2) == [1, 2]
+}
+
+test "a night that couldn't be saved isn't known to have ended, unless it's the best" {
+  expect ended(none, "3", best: 1) == [1, 2]
+  expect ended(none, "3", best: 3) == [1, 2, 3]
 }
