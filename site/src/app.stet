@@ -63,7 +63,11 @@ view Header() {
   var shows_help = false
 
   <header>
-    <h1>"Three Rings, Nine Bottles"</h1>
+    if play.practiced is some(name) {
+      <h1 class="practice">"Practice: night {name.night}, stall {name.stall}"</h1>
+    } else {
+      <h1>"Three Rings, Nine Bottles"</h1>
+    }
     <button class="to-night" aria-current={play.is_night} on.click={play.open_night()}>
       "Night at the fair"
     </button>

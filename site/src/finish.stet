@@ -31,6 +31,8 @@ view Finish() {
     </div>
     if play.is_night {
       <button class="primary" autofocus on.click={play.next_stall()}>"Next stall"</button>
+    } else if play.practiced is not none {
+      <button class="primary" autofocus on.click={play.open_night()}>"Back to the fair"</button>
     } else if Round.of(play.round + 1) is some(next) {
       <button class="primary" autofocus on.click={play.open_round(next)}>"Next round"</button>
     }

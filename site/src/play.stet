@@ -1,11 +1,11 @@
-// The round or the night's stall that's being played, and the hoop that's in the air.
+// The round or the stall that's being played, and the hoop that's in the air.
 import router
 import storage
 import tab
 import widgets/dialog
 import ./aim { Aim }
 import ./dealer { Round, deal }
-import ./fair { Fair, Press }
+import ./fair { Fair, Press, has_ended }
 import ./flight { Flight, Pose, fly }
 import ./game { Game }
 import ./go { Go }
@@ -14,6 +14,7 @@ import ./kept
 import ./night { Night }
 import ./prizes { Prize, Scores, prizes_between }
 import ./sound
+import ./stall_name { StallName }
 import ./words
 
 pub data Airborne { hoop: Hoop, pose: Pose }
@@ -23,8 +24,15 @@ pub live scores = @saved_scores.value
 
 pub var round: Round = round_in_address() else Round.of(@scores.first_unwon()) else 1
 
-// The night, while the player is in it. It's set aside while they practice.
-var fair: Fair? = if router.query("night") is none { none } else { Fair.open() }
+// The player is in the numbered round, or in the night, or is practicing a stall of a past night.
+type Place = round | night(Fair) | practice(StallName)
+
+var place = place_in_address()
+pub live is_round = @place is :round
+pub live practiced: StallName? = if @place is :practice(stall) { stall } else { none }
+
+// The night, while the player is in it. It's set aside while they're elsewhere.
+live fair: Fair? = if @place is :night(visit) { visit } else { none }
 var fair_set_aside: Fair? = none
 pub live is_night = @fair is not none
 pub live is_unkept = @fair?.is_kept == false
@@ -33,11 +41,11 @@ pub live is_unkept = @fair?.is_kept == false
 var fair_before_toss: Fair? = none
 pub live landed_fair = if @is_night and @airborne is not none { @fair_before_toss } else { @fair }
 
-pub var dealt = @fair?.night.dealt else deal(@round)
+pub var dealt = @fair?.night.dealt else @practiced?.deal() else deal(@round)
 
 // The player's own go, in which a toss is over as soon as it's made. The vars below are what's on
 // show, which lags behind while a hoop is in the air, and may be the stallholder's.
-var go = kept.load(@round)
+var go = if @is_round { kept.load(@round) } else { Go() }
 
 pub var game = @fair?.night.game else @go.game(@dealt)
 pub var chosen = @fair?.night.chosen else @go.chosen
@@ -45,7 +53,7 @@ pub var airborne: Airborne? = none
 
 // The stallholder has taken over this go, so it can't win a prize, and the sliders show their aim.
 pub var is_shown = false
-pub var message: Text = welcome()
+pub var message: Text = first_message()
 
 live own_aims = @fair?.night.aims else @go.aims
 pub live aim = if @is_shown { @dealt.aims[Int(@chosen)] } else { @own_aims[Int(@chosen)] }
@@ -88,11 +96,36 @@ tested claim if @airborne is none and @fair is some(fair) {
   @game == fair.night.game and @chosen == fair.night.chosen
 }
 
-fn round_in_address() -> Round? { Round.of(try (try router.query("round")).to_int()) }
+fn round_in_address() -> Round? {
+  if router.query("stall") is not none { return none }
+  Round.of(try (try router.query("round")).to_int())
+}
+
+fn place_in_address() -> Place {
+  if router.query("stall") is some(asked) {
+    stall = StallName.from_text(asked) else return :round
+    return if has_ended(stall.night) { :practice(stall) } else { :round }
+  }
+
+  if router.query("night") is none { :round } else { :night(Fair.open()) }
+}
+
+fn first_message() -> Text {
+  if @is_round and router.query("stall") is some(asked) {
+    "{words.refusal(StallName.from_text(asked))} {welcome()}"
+  } else {
+    welcome()
+  }
+}
+
+fn leave_for(take next: Place) {
+  show_answer.stop()
+  if @place is :night(visit) { @fair_set_aside = visit }
+  @place = next
+}
 
 pub fn open_round(number: Round) {
-  show_answer.stop()
-  if @is_night { @fair_set_aside = @fair.take() }
+  leave_for(:round)
   @round = number
   @dealt = deal(number)
   @go = kept.load(number)
@@ -105,10 +138,9 @@ pub fn open_night() {
     return
   }
 
-  show_answer.stop()
   var visit = @fair_set_aside.take() else Fair.open()
   _ = visit.catch_up()
-  @fair = visit
+  leave_for(:night(visit))
   set_out_night()
 }
 
@@ -152,13 +184,13 @@ fn welcome() -> Text {
 // result card, but that go is over.
 fn keep(take changed: Go) {
   if @is_night { panic("a night never changes a round's go") }
-  if changed != @go and not @is_won { kept.save(@round, changed) }
+  if @is_round and changed != @go and not @is_won { kept.save(@round, changed) }
   @go = changed
 }
 
 // Gives false if the picture was out of date, and then only brings it up to date.
 fn press_at_fair(press: Press) -> Bool {
-  edit visit = @fair else panic("the player is in a night")
+  :night(visit) = edit @place else panic("the player is in a night")
   shown = visit.night
   if visit.press(press) { return true }
   show_changes_since(shown)
@@ -167,7 +199,7 @@ fn press_at_fair(press: Press) -> Bool {
 
 // Gives true if the picture was out of date.
 fn catch_up() -> Bool {
-  edit visit = @fair else return false
+  :night(visit) = edit @place else return false
   shown = visit.night
   if not visit.catch_up() { return false }
   show_changes_since(shown)
@@ -191,9 +223,13 @@ task catch_up_when_seen {
 }
 
 task keep_place_in_address {
-  restart on @round, @is_night
+  restart on @round, @is_night, @practiced
 
-  if @is_night { router.replace("?night") } else { router.replace("?round={@round}") }
+  match @place {
+    :round => router.replace("?round={@round}")
+    :night(_) => router.replace("?night")
+    :practice(stall) => router.replace("?stall={stall.text()}")
+  }
 }
 
 pub fn choose(hoop: Hoop) {
@@ -249,9 +285,9 @@ pub action toss() {
 // A won go ends once its card can be seen, whether it was won just now or picked up already won.
 task end_won_go {
   run while tab.visible
-  restart on @round, @is_night, @is_won
+  restart on @round, @is_round, @is_won
 
-  if @is_shown or @fair is not none or not @game.is_won() { return }
+  if @is_shown or not @is_round or not @game.is_won() { return }
   kept.forget(@round, @go)
   record_win(@round, @game)
 }
@@ -318,7 +354,7 @@ fn throw(hoop: Hoop, thrown: Aim) {
 
 pub fn record_win(won: Round, finished: Game) {
   proved require finished.is_won()
-  proved require not @is_shown and @fair is none
+  proved require not @is_shown and @place is :round
 
   @saved_scores.change(it => it.record(won, finished.tosses))
 }

@@ -8,7 +8,7 @@ const row_size = 9
 
 fn first_in_row(round: Round) -> Int { (round - 1) / row_size * row_size + 1 }
 
-fn is_open(round: Int) -> Bool { round == play.round and not play.is_night }
+fn is_open(round: Int) -> Bool { round == play.round and play.is_round }
 
 pub view RoundPicker() {
   // Turning the row opens no round, so the go stays in view.

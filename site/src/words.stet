@@ -6,6 +6,7 @@ import ./game { Game, Slips }
 import ./hoops { Arrangement, Hoop, Label }
 import ./night { Night }
 import ./puzzle { Bottle }
+import ./stall_name { StallName }
 
 pub fn opening(breeze: Breeze) -> Text {
   goal = "Land each hoop around just the bottles that wear its dot."
@@ -27,6 +28,12 @@ pub fn night_welcome(night: Night) -> Text {
   if night.is_over() { return "Night {night.number} is over." }
   if night.game.tosses == 0 { return "Stall {night.stall}. {opening(night.dealt.breeze)}" }
   "Your night has been picked up again, with {night.purse.with_noun("toss", "tosses")} in the purse."
+}
+
+// Why the stall in an address wasn't opened.
+pub fn refusal(asked: StallName?) -> Text {
+  stall = asked else return "There's no such stall."
+  "You can't practice that stall until night {stall.night} is over in this browser."
 }
 
 pub fn tickets(count: Int) -> Text { count.with_noun("ticket", "tickets") }
