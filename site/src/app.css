@@ -24,7 +24,7 @@ main.night {
 header { grid-area: header; display: flex; flex-wrap: wrap; align-items: center; gap: 10px 8px }
 
 h1 { flex: 1; margin: 0; white-space: nowrap; font-size: 1.6rem; color: var(--cream) }
-h1.practice { color: var(--gold) }
+h1.practice { color: var(--gold); white-space: normal; line-height: 1.1 }
 
 .tool { font: bold 1.1rem var(--font-heading); width: 38px; height: 38px; padding: 0; color: var(--cream); background: none; border: 1px solid var(--edge); border-radius: 50% }
 .tool:hover { background: #ffffff12 }

@@ -24,7 +24,24 @@ button { flex: none; height: 44px; color: var(--cream); background: #116f70; fon
 .closing { display: grid; grid-template-columns: 1fr auto; row-gap: 8px }
 .closing > :is(ol, p) { grid-column: 1 / -1; text-align: center }
 .closing ol { display: grid; grid-template-columns: repeat(5, 1fr); gap: 4px; margin: 0; padding: 0 }
-.closing li { display: grid; align-content: start; justify-items: center; margin: 0; font-size: 0.85rem }
+.closing li { display: grid; margin: 0; font-size: 0.85rem }
+
+.closing li button {
+  display: grid;
+  align-content: start;
+  justify-items: center;
+  gap: 0;
+  height: auto;
+  padding: 4px 2px;
+  color: inherit;
+  background: #f5e0b0;
+  border: 1px solid #116f70;
+  font: inherit;
+  white-space: normal;
+}
+
+.closing li button:hover { background: #bfe3d8 }
+.closing li button:focus-visible { outline: 3px solid var(--ink); outline-offset: 0 }
 .blank { width: 72px; height: 72px; scale: 0.7; border: 3px dashed #54435f66; border-radius: 50% }
 .total { color: inherit; font: bold 1.3rem var(--font-heading) }
 
@@ -48,6 +65,7 @@ button { flex: none; height: 44px; color: var(--cream); background: #116f70; fon
   .prize, .blank { width: 42px; height: 42px }
   .closing { row-gap: 4px }
   .closing li { font-size: 0.7rem; line-height: 1.15 }
+  .closing li button { padding-block: 1px }
   .total { font-size: 1rem }
   h2 { font-size: 1rem }
   p { font-size: 0.78rem; line-height: 1.15 }

@@ -1,8 +1,9 @@
 // The card that appears over the awning when a round or a stall is won, or a night is over. All but
 // the last leave the hoops in view.
-import ./dealer { Round, last_stall }
+import ./dealer { Round, StallNumber, last_stall }
 import ./fair { Fair }
 import ./hoops { Hoop }
+import ./night { Night }
 import ./play
 import ./prize_art { PrizeIcon }
 import ./prizes { prize_for }
@@ -50,21 +51,11 @@ view Closing(fair: Fair) {
     </div>
     <button class="primary" autofocus on.click={play.next_night()}>"Next night"</button>
     <ol aria-label="Each stall's prize">
-      for index in 0..last_stall {
-        <li>
-          if index >= @night.stall {
-            <span class="blank"></span>
-            "not reached"
-          } else if @night.prizes.get(index) is some(some(prize)) {
-            <PrizeIcon class="prize" prize={prize}/>
-            {prize.title}
-          } else {
-            <span class="blank"></span>
-            "no prize"
-          }
-        </li>
+      for stall in 1..=last_stall {
+        <li><StallButton night={@night} stall={stall}/></li>
       }
     </ol>
+    <p>"Press a stall to practice it."</p>
     <p class="total">{words.score(@night.tickets(), @night.purse)}</p>
     if fair.best is some(best) {
       <p class="best">
@@ -72,6 +63,20 @@ view Closing(fair: Fair) {
       </p>
     }
   </section>
+}
+
+view StallButton(night: Night, stall: StallNumber) {
+  live prize = night.prizes.get(stall - 1) else none
+  live result = @prize?.title else (if stall > night.stall { "not reached" } else { "no prize" })
+
+  <button aria-label="Practice stall {stall}, {@result}" on.click={play.practice(stall)}>
+    if @prize is some(prize) {
+      <PrizeIcon class="prize" prize={prize}/>
+    } else {
+      <span class="blank"></span>
+    }
+    {@result}
+  </button>
 }
 
 view Shown() {

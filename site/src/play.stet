@@ -4,7 +4,7 @@ import storage
 import tab
 import widgets/dialog
 import ./aim { Aim }
-import ./dealer { Round, deal }
+import ./dealer { Round, StallNumber, deal }
 import ./fair { Fair, Press, has_ended }
 import ./flight { Flight, Pose, fly }
 import ./game { Game }
@@ -142,6 +142,18 @@ pub fn open_night() {
   _ = visit.catch_up()
   leave_for(:night(visit))
   set_out_night()
+}
+
+// Opens a stall of the night whose closing card is on show.
+pub fn practice(stall: StallNumber) {
+  if catch_up() { return }
+  night = @fair?.night else panic("the player is in a night")
+  if not night.is_over() { panic("a night's stalls are practiced only once it's over") }
+  name = StallName { night: night.number, stall }
+  leave_for(:practice(name))
+  @dealt = name.deal()
+  @go = Go()
+  set_out(@go.game(@dealt), @go.chosen)
 }
 
 pub fn start_over() {

@@ -1,12 +1,14 @@
 // Practicing a stall of a night that's over.
+import random
 import test_tabs { BrowserTab, becomes_true, css, wait }
 import ./dealer { Deal, deal, deal_stall }
 import ./hoops { Hoop }
+import ./onlooker { attribute, lying_outline }
 import ./player {
-  hoops_down, launch, message, night_bar, open_night, open_stall, picture, play_night, readings,
-  tally, toss, toss_well, wild_aim,
+  closing_card, hoops_down, launch, message, night_bar, open_night, open_stall, picture, play_night,
+  readings, on_offer, tally, toss, toss_well, wild_aim,
 }
-import ./samples { scripted_toss }
+import ./samples { random_aim, scripted_toss }
 
 with test_tabs
 
@@ -30,6 +32,18 @@ fn toss_at(tab: BrowserTab, dealt: Deal, script: Str) {
 fn title(tab: BrowserTab) -> Text { tab.texts(css("h1")).join("") }
 
 fn marked(tab: BrowserTab) -> List<Text> { tab.texts(css("[aria-current=true]")) }
+
+fn stall_button(stall: Int) -> Text { css(".closing li:nth-child({stall}) button") }
+
+// The breeze, each bottle's place and label, each hoop's place and the counts.
+fn floor_of(tab: BrowserTab) -> List<Text> {
+  places = List.filled_by(9, index => {
+    attribute(tab, "#plan > :nth-child({index + 1} of .bottle)", "transform")
+  })
+
+  hoops = Hoop.all.map(hoop => lying_outline(tab, :plan, hoop).map(at => "{at.x} {at.y}").join(" "))
+  tab.texts(css(":is(.forecast, .plan li)")) + places + hoops + tally(tab)
+}
 
 fn all_kept(tab: BrowserTab) -> List<(Text, Text?)> {
   tab.stored_keys(:local).sorted().map(key => (key, tab.stored(:local, key)))
@@ -148,4 +162,133 @@ test "practice goes on while another tab plays the night, and then goes back to 
   toss_at(tab, deal_stall(1, 1), "b")
   tab.click("Back to the fair")
   expect night_bar(tab)[..3] == ["2", "1 of 5", "21"] and picture(tab) == picture(other)
+}
+
+test "a stall that was given up can be watched and won, and the closing card stays as it was" {
+  set_time_limit(120s)
+  tab = after_night("ryb n w")
+  given_up = floor_of(tab)
+  play_night(tab, "www")
+  (card, before) = (closing_card(tab), all_kept(tab))
+  expect tab.is_visible("Press a stall to practice it.")
+  tab.click("Practice stall 3, no prize")
+  expect title(tab) == "Practice: night 1, stall 3" and tab.address().ends_with("?stall=1-3")
+  expect floor_of(tab) == given_up and tab.texts(css(".forecast"))[0].starts_with("Fresh breeze")
+  expect hoops_down(tab) == 0 and tally(tab)[1] == "0" and on_offer(tab).size == 3
+  expect tab.is_visible("Start over") and not tab.is_visible("Walk on")
+  expect night_bar(tab).is_empty() and marked(tab).is_empty() and tab.count(css(".sky")) == 0
+
+  tab.click("Show me")
+  expect becomes_true(20s, () => tab.is_visible("Like that!"))
+  expect tally(tab) == ["9 of 9", "3"]
+  tab.click("My turn")
+  toss_at(tab, deal_stall(1, 3), "ryb")
+  expect tab.texts(css(".finish :is(p, button)")) == ["3 tosses win the bear.", "Back to the fair"]
+  expect tab.is_focused("Back to the fair")
+  tab.click("Back to the fair")
+  expect closing_card(tab) == card and tab.address().ends_with("?night")
+  expect card[..6]
+    == ["bear", "no prize", "no prize", "no prize", "no prize", "5 tickets, with 19 tosses left"]
+  expect tab.count(css("nav .won")) == 0 and all_kept(tab) == before
+}
+
+test "a stall that wasn't reached can be won, which changes no round and no best night" {
+  set_time_limit(180s)
+  tab = open_stall()
+  toss(tab, :red, wild_aim)
+  tab.click("Night at the fair")
+  play_night(tab, "R".repeat(20))
+  tab.click("Practice stall 4, not reached")
+  expect readings(tab) == usual_aim and tally(tab)[1] == "0"
+  toss_at(tab, deal_stall(1, 4), "ryb")
+  expect tab.is_visible("3 tosses win the bear.")
+  tab.click("Round 1")
+  expect hoops_down(tab) == 1 and tally(tab)[1] == "1" and tab.count(css("nav .won")) == 0
+  tab.click("Night at the fair")
+  expect closing_card(tab)[6] == "Your best is night 1: 0 tickets, with 2 tosses left."
+}
+
+test "each stall has the floor that its night gave it, and a toss lands where it did then" {
+  set_time_limit(180s)
+  var rng = random.new(1)
+  tab = after_night("wwwww")
+  tab.click("Next night")
+  aims = List.filled_by(5, _ => random_aim(edit rng))
+  floors = aims.map(aim => {
+    toss(tab, :yellow, aim)
+    floor = floor_of(tab)
+    play_night(tab, "w")
+    floor
+  })
+
+  for index, aim in aims {
+    tab.click(stall_button(index + 1))
+    expect title(tab) == "Practice: night 2, stall {index + 1}"
+    expect tab.is_visible("Toss red") and readings(tab) == usual_aim
+    if index % 2 == 1 { tab.reload() }
+    toss(tab, :yellow, aim)
+    expect floor_of(tab) == floors[index]
+    launch(tab, :red, wild_aim)
+    tab.click("Night at the fair")
+  }
+}
+
+test "a night that couldn't be saved can be practiced from its card, and is there afterward" {
+  tab = open_stall()
+  tab.set_storage_full(true)
+  tab.click("Night at the fair")
+  play_night(tab, "?wwwww")
+  card = closing_card(tab)
+  tab.click(stall_button(2))
+  expect title(tab) == "Practice: night 1, stall 2"
+  tab.click("Night at the fair")
+  expect closing_card(tab) == card and card[5] == "0 tickets, with 21 tosses left"
+}
+
+test "on a phone the closing card fits, and each stall opens by a tap, or by Tab and Enter" {
+  set_time_limit(180s)
+  tab = open_night()
+  tab.resize(390, 800)
+  play_night(tab, short_night)
+  wait(1s)
+  (card, stage) = (tab.bounding_box(css(".closing")), tab.bounding_box(css("#stall")))
+  expect card.y + card.height <= stage.y + stage.height
+  expect not tab.overflows_horizontally(css(".closing"))
+  for stall in 1..=5 {
+    expect tab.is_focused("Next night")
+    for _ in 0..stall { tab.press("tab") }
+    expect tab.is_focused(stall_button(stall))
+    tab.press("enter")
+    expect title(tab) == "Practice: night 1, stall {stall}"
+    tab.press("space")
+    expect message(tab) == "Red is in the air…"
+    tab.click("Night at the fair")
+    wait(1s)
+    button = tab.bounding_box(stall_button(stall))
+    expect button.width >= 44.0 and button.height >= 44.0
+    tab.tap(stall_button(stall))
+    expect title(tab) == "Practice: night 1, stall {stall}" and readings(tab) == usual_aim
+    tab.click("Night at the fair")
+  }
+}
+
+test "practice fits the window as a round does, with the longest name that a stall can have" {
+  set_time_limit(120s)
+  tab = open_stall()
+  tab.store(:local, "fair/begun", "9999999999")
+  tab.visit("/?stall=9999999998-5")
+  expect title(tab) == "Practice: night 9999999998, stall 5"
+  for (width, height) in [(320, 720), (390, 800), (768, 1024), (900, 700), (1280, 720)] {
+    tab.resize(width, height)
+    expect not tab.overflows_horizontally(css("html"))
+    button = tab.bounding_box(css("#toss"))
+    expect button.y + button.height <= F64(height)
+  }
+}
+
+test "random play in practice breaks nothing" {
+  set_time_limit(120s)
+  tab = after_night("wwwww")
+  tab.click(stall_button(3))
+  tab.run_random_steps(40)
 }

@@ -44,13 +44,14 @@ test "a press on an out-of-date picture spends nothing and writes nothing, and c
     ("", "Give it up"),
     ("ryb", "Next stall"),
     ("wwwww", "Next night"),
+    ("wwwww", "Practice stall 2, no prize"),
   ]
 
   for (script, button) in presses {
     tab = open_night(browser: button)
     play_night(tab, script)
     if button == "Give it up" { tab.click("Walk on") }
-    ahead = played(Night(if button == "Next night" { 2 } else { 1 }), "ryb n R")
+    ahead = played(Night(if script == "wwwww" { 2 } else { 1 }), "ryb n R")
     slip_in(tab, ahead)
     if button == "Arc" { tab.type("Arc", "40") } else { tab.click(button) }
     wait(10s)
