@@ -292,3 +292,21 @@ test "random play in practice breaks nothing" {
   tab.click(stall_button(3))
   tab.run_random_steps(40)
 }
+
+// On a phone, "Next night" appears just where "Back to the fair" was. Stet ignores the second
+// press.
+test "a double click on the way back to the fair doesn't go on to the next night" {
+  set_time_limit(120s)
+  tab = after_night("wwwww")
+  tab.resize(390, 800)
+  tab.click(stall_button(1))
+  toss_at(tab, deal_stall(1, 1), "ryb")
+  wait(1s)
+  back = tab.bounding_box("Back to the fair")
+  tab.double_click("Back to the fair")
+  expect night_bar(tab)[0] == "1"
+  wait(1s)
+  expect tab.bounding_box("Next night").overlaps(back)
+  tab.click("Next night")
+  expect night_bar(tab)[0] == "2"
+}
