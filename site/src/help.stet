@@ -43,6 +43,9 @@ pub view Help(on.close) {
       <li>
         "You play each night once, and can leave it and come back. Your best has the most tickets, and then the most tosses left."
       </li>
+      <li>
+        "Once a night is over, press any stall on its closing card to practice it, or bookmark it for another day. That earns no tickets, and nothing of it is kept."
+      </li>
     </ul>
     <shortcuts.Sheet class="keys" commands={keys.commands}/>
   </dialog.Dialog>

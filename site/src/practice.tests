@@ -310,3 +310,9 @@ test "a double click on the way back to the fair doesn't go on to the next night
   tab.click("Next night")
   expect night_bar(tab)[0] == "2"
 }
+
+test "the help says how to practice a stall" {
+  tab = open_stall()
+  tab.click("How to play")
+  expect tab.has_text(css("dialog"), "press any stall on its closing card to practice it")
+}
