@@ -25,8 +25,15 @@ claim never uses Storage.set except [
   Fair.press,
 ]
 
-// A go is saved only by `keep`, which checks that it isn't a night.
+// A go is saved only by `keep`, which does that only in a numbered round.
 claim never uses kept.save except [play.keep]
+
+// Practicing a stall saves nothing. Like `keep`, each of these acts only from a round or the night,
+// or on the way into the night.
+claim never uses kept.forget except [play.forget_go]
+claim never uses Fair.press except [play.press_at_fair]
+claim never uses Fair.catch_up except [play.press_at_fair, play.catch_up, play.open_night]
+claim never uses Fair.open except [play.place_in_address, play.open_night]
 
 // The stallholder's tosses never enter the player's go.
 claim never uses Go.toss except [play.toss]

@@ -142,6 +142,11 @@ fn Texts.night_to_play(self, best: Outcome?, known: Night?) -> Night {
 }
 
 fn Texts.has_ended(self, number: NightNumber, best: Outcome?) -> Bool {
+  // The night that the fair would open is never shown before it's over, nor is any after it.
+  claim if result and @night_to_play(best, none) returns next {
+    number <= next.number and (number < next.number or next.is_over())
+  }
+
   // A tab that couldn't save this night may still be in it.
   if @night is none and @last_begun() == number { return best?.number == number }
   current = @night_to_play(best, none)

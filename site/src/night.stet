@@ -3,6 +3,7 @@ import json { Json }
 import ./aim { Aim }
 import ./dealer { Deal, NightNumber, StallNumber, deal_stall, last_stall }
 import ./flight { fly }
+import ./floor { resting_spot }
 import ./game { Game }
 import ./hoops { Hoop }
 import ./prizes { Prize, prize_for }
@@ -100,6 +101,12 @@ pub fn Night.make(edit self, move: Move) {
 
   claim @number == old @number and @moves == old @moves + [move]
   claim @purse == old @purse - (if move is :toss(_, _) | :hint(_) { 1 } else { 0 })
+
+  // A toss comes to rest by the same rule as in a round's go, or in practice.
+  claim if move is :toss(hoop, aim)
+      and fly(aim, @dealt.breeze, @dealt.puzzle.spots()).end() returns end {
+    @game.lying.spot(hoop) == resting_spot(end, @dealt.puzzle.spots())
+  }
 
   // A hint never ends the night.
   claim if move is :hint(_) { not @is_over() }

@@ -102,6 +102,11 @@ fn round_in_address() -> Round? {
 }
 
 fn place_in_address() -> Place {
+  claim if Fair.open called { result is :night(_) }
+
+  // An address opens a stall only if its night has ended.
+  claim if result is :practice(stall) { has_ended(stall.night) returned true }
+
   if router.query("stall") is some(asked) {
     stall = StallName.from_text(asked) else return :round
     return if has_ended(stall.night) { :practice(stall) } else { :round }
@@ -195,6 +200,8 @@ fn welcome() -> Text {
 // Only a change is saved, since another tab may have a later go. The controls still move behind the
 // result card, but that go is over.
 fn keep(take changed: Go) {
+  claim if kept.save called { old @place is :round }
+
   if @is_night { panic("a night never changes a round's go") }
   if @is_round and changed != @go and not @is_won { kept.save(@round, changed) }
   @go = changed
@@ -300,8 +307,14 @@ task end_won_go {
   restart on @round, @is_round, @is_won
 
   if @is_shown or not @is_round or not @game.is_won() { return }
-  kept.forget(@round, @go)
+  forget_go()
   record_win(@round, @game)
+}
+
+fn forget_go() {
+  proved require @place is :round
+
+  kept.forget(@round, @go)
 }
 
 pub fn hint() {

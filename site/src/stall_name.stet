@@ -1,5 +1,6 @@
 // Which stall of which night is meant, as an address gives it.
 import ./dealer { Deal, NightNumber, StallNumber, deal_stall }
+import ./night { Night }
 
 pub data StallName { night: NightNumber, stall: StallNumber }
 
@@ -15,4 +16,14 @@ pub fn StallName.from_text(text: Str) -> StallName? {
     night: try NightNumber.of(try night.to_int()),
     stall: try StallNumber.of(try stall.to_int()),
   }
+}
+
+// A stall's address leads back to that stall.
+pub proof fn reads_back(name: StallName) { claim StallName.from_text(name.text()) == name }
+
+// A stall that's practiced has the bottles, labels and breeze that any night of its number has
+// there.
+pub proof fn is_dealt_as_in(night: Night) {
+  name = StallName { night: night.number, stall: night.stall }
+  claim if name.deal() returns dealt { dealt == night.dealt }
 }
