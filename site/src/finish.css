@@ -65,7 +65,7 @@ button { flex: none; height: 44px; color: var(--cream); background: #116f70; fon
   .prize, .blank { width: 42px; height: 42px }
   .closing { row-gap: 4px }
   .closing li { font-size: 0.7rem; line-height: 1.15 }
-  .closing li button { padding-block: 1px }
+  .closing li button { padding-block: 1px 4px; border-radius: 8px }
   .total { font-size: 1rem }
   h2 { font-size: 1rem }
   p { font-size: 0.78rem; line-height: 1.15 }
