@@ -1,0 +1,76 @@
+// A browser that's killed. Its files are safe, but its texts go back to any earlier moment.
+import random { Rng }
+import test_tabs { BrowserTab, css, open_blank_tab, wait }
+import ./dealer { deal }
+import ./hoops { Hoop }
+import ./player { launch, open_stall, picture, play_night, set_aim, toss_well }
+import ./samples { random_aim }
+
+with test_tabs
+
+type Disk = Map<Text, Text?>
+
+fn texts_of(tab: BrowserTab) -> Disk {
+  Map.of(tab.stored_keys(:local), key => (key, tab.stored(:local, key)))
+}
+
+fn start_with(disk: Disk, address: Str, browser: Str = "tab") -> BrowserTab {
+  tab = open_blank_tab(browser: browser)
+  for key in tab.stored_keys(:local) { tab.store(:local, key, none) }
+  for key, text in disk { tab.store(:local, key, text) }
+  tab.visit(address)
+  tab.set_frame_rate(10)
+  wait(1s)
+  tab
+}
+
+fn force_quit(tab: BrowserTab, disk: Disk, address: Str) -> BrowserTab {
+  tab.close()
+  start_with(disk, address)
+}
+
+// Goes round the first two rounds and the night.
+fn tour(tab: BrowserTab) -> List<Text> {
+  var seen = picture(tab) + [tab.address()]
+  for place in [css(".round", text: "1"), css(".round", text: "2"), "Night at the fair"] {
+    tab.click(place)
+    seen += picture(tab) + ["{tab.count(css("nav .bear"))} of {tab.count(css("nav .won"))}"]
+  }
+
+  seen
+}
+
+fn play_at_random(tab: BrowserTab, edit rng: Rng) {
+  (step, hoop) = (rng.below(6), Hoop.all[rng.below(3)])
+  round: dealer.Round = if rng.below(2) == 0 { 1 } else { 2 }
+  tab.click(if step < 3 { css(".round", text: "{round}") } else { "Night at the fair" })
+  wait(1s)
+  if tab.is_visible("Next night") { return tab.click("Next night") }
+  match step {
+    _ if tab.is_disabled(css("#toss")) => {}
+    0 => for each in Hoop.all {
+      if tab.is_enabled(css("#toss")) { toss_well(tab, each, round: round) }
+    }
+    1 | 3 => launch(tab, hoop, random_aim(edit rng))
+    2 => tab.press_in(if hoop == :red { "Start over" } else { "Hint (+1 toss)" }, "enter")
+    4 => set_aim(tab, hoop, random_aim(edit rng))
+    else => while not tab.is_visible("Next night") { play_night(tab, "w") }
+  }
+}
+
+test "whatever was played, and however far the texts go back, the page opens as if none were lost" {
+  set_time_limit(300s)
+  var rng = random.new(1), tab = open_stall(), disks: List<Disk> = [texts_of(tab)]
+  for turn, address in ["/", "/?night", "/?round=2", "/?stall=1-2"].flat_map(each => [each, each]) {
+    for _ in 0..3 {
+      play_at_random(tab, edit rng)
+      disks.push(texts_of(tab))
+    }
+
+    unharmed = start_with(texts_of(tab), address, browser: "unharmed {turn}")
+    disks.truncate(1 + rng.below(disks.size - 1))
+    tab = force_quit(tab, disks[disks.size - 1], address)
+    expect tour(tab) == tour(unharmed)
+    unharmed.close()
+  }
+}
