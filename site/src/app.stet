@@ -1,5 +1,6 @@
 import icons { Icon }
 import widgets/dialog
+import ./backup
 import ./controls { Controls }
 import ./fair { Fair }
 import ./finish { Card }
@@ -15,6 +16,7 @@ import ./stall { Stall }
 import ./kept
 
 // Whatever a handler does, a score is saved only by `record_win`, which needs a game that's won.
+// The backup only copies saves, and puts them back.
 claim never uses Storage.set except [
   play.record_win,
   sound.toggle_mute,
@@ -23,6 +25,8 @@ claim never uses Storage.set except [
   Fair.open,
   Fair.catch_up,
   Fair.press,
+  backup.restore,
+  backup.refresh,
 ]
 
 // A go is saved only by `keep`, which does that only in a numbered round.
@@ -33,7 +37,7 @@ claim never uses kept.save except [play.keep]
 claim never uses kept.forget except [play.forget_go]
 claim never uses Fair.press except [play.press_at_fair]
 claim never uses Fair.catch_up except [play.press_at_fair, play.catch_up, play.open_night]
-claim never uses Fair.open except [play.place_in_address, play.open_night]
+claim never uses Fair.open except [play.place_at, play.open_night]
 
 // The stallholder's tosses never enter the player's go.
 claim never uses Go.toss except [play.toss]

@@ -3,7 +3,9 @@ import random { Rng }
 import test_tabs { BrowserTab, css, open_blank_tab, wait }
 import ./dealer { deal }
 import ./hoops { Hoop }
-import ./player { launch, open_stall, picture, play_night, set_aim, toss_well }
+import ./player {
+  launch, night_bar, open_stall, picture, play_night, set_aim, tally, toss, toss_well, wild_aim,
+}
 import ./samples { random_aim }
 
 with test_tabs
@@ -73,4 +75,58 @@ test "whatever was played, and however far the texts go back, the page opens as 
     expect tour(tab) == tour(unharmed)
     unharmed.close()
   }
+}
+
+test "a win that was waiting to be seen is given once, though the page first opens with less" {
+  tab = open_stall()
+  for hoop in Hoop.all[..2] { toss_well(tab, hoop) }
+  launch(tab, :blue, deal(1).aims[2])
+  tab.click("Round 2")
+  disk = texts_of(tab)
+  for hoop in Hoop.all { toss_well(tab, hoop, round: 2) }
+  again = force_quit(tab, disk, "/?round=1")
+  expect again.is_visible("3 tosses win the bear.") and again.count(css("nav .bear")) == 2
+  once_more = force_quit(again, disk, "/?round=1")
+  expect tally(once_more)[1] == "0" and once_more.count(css("nav .bear")) == 2
+}
+
+test "saves from before there was a backup open, and are backed up at once" {
+  player = open_stall(browser: "earlier")
+  toss_well(player, :red)
+  player.click("Night at the fair")
+  play_night(player, "w?")
+  var disk = texts_of(player)
+  disk.retain((key, _) => not key.starts_with("backup/"))
+  disk["scores"] = `{"fewest":[[2,3]]}`
+  tab = force_quit(start_with(disk, "/"), Map(), "/")
+  expect tally(tab) == ["3 of 9", "1"] and tab.is_visible("Round 2, bear won")
+  tab.click("Night at the fair")
+  expect night_bar(tab)[..3] == ["1", "2 of 5", "21"]
+}
+
+test "a damaged backup or number harms no save, and the next force quit loses nothing" {
+  set_time_limit(120s)
+  for damage in ["", "-1", "not json", "9223372036854775807"] {
+    tab = open_stall(browser: damage)
+    tab.click("Hint (+1 toss)")
+    tab.store_file("backup", damage.bytes)
+    tab.store(:local, "backup/number", damage)
+    tab.reload()
+    expect tally(tab)[1] == "1"
+    disk = texts_of(tab)
+    toss(tab, :red, wild_aim)
+    tab.close()
+    expect tally(start_with(disk, "/", browser: damage))[1] == "2"
+  }
+}
+
+test "putting the saves back touches nothing else that the site keeps" {
+  tab = open_stall()
+  tab.store(:local, "another page's", "lost")
+  tab.click("Hint (+1 toss)")
+  var disk: Disk = Map()
+  disk["muted"] = "false"
+  again = force_quit(tab, disk, "/")
+  expect again.stored_keys(:local) == ["backup/number", "go/1", "muted"]
+  expect again.stored(:local, "muted") == "false"
 }

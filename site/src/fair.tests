@@ -174,11 +174,11 @@ test "a night changes nothing of a round's, even a win that's waiting to be seen
   tab = open_stall()
   for hoop in Hoop.all[..2] { toss_well(tab, hoop) }
   launch(tab, :blue, deal(1).aims[2])
-  before = kept_under(tab, _ => true)
+  before = kept_under(tab, key => key != "backup/number")
   tab.click("Night at the fair")
   tab.reload()
   play_night(tab, "?ryb n Rw ryb")
-  expect kept_under(tab, key => not key.starts_with("fair/")) == before
+  expect kept_under(tab, key => key != "backup/number" and not key.starts_with("fair/")) == before
   tab.click("Round 1")
   expect tab.is_visible("3 tosses win the bear.") and tab.is_visible("Round 1, bear won")
 }

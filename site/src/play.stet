@@ -4,6 +4,7 @@ import storage
 import tab
 import widgets/dialog
 import ./aim { Aim }
+import ./backup
 import ./dealer { Round, StallNumber, deal }
 import ./fair { Fair, Press, has_ended }
 import ./flight { Flight, Pose, fly }
@@ -22,12 +23,17 @@ pub data Airborne { hoop: Hoop, pose: Pose }
 live saved_scores = storage.slot("scores", Scores {})
 pub live scores = @saved_scores.value
 
-pub var round: Round = round_in_address() else Round.of(@scores.first_unwon()) else 1
+data Address { round: Text?, stall: Text?, is_night: Bool }
+
+// The address that the page was opened at, until the player goes elsewhere.
+var first_address: Address? = current_address()
+
+pub var round = round_at(current_address())
 
 // The player is in the numbered round, or in the night, or is practicing a stall of a past night.
 type Place = round | night(Fair) | practice(StallName)
 
-var place = place_in_address()
+var place = place_at(current_address())
 pub live is_round = @place is :round
 pub live practiced: StallName? = if @place is :practice(stall) { stall } else { none }
 
@@ -50,10 +56,11 @@ var go = if @is_round { kept.load(@round) } else { Go() }
 pub var game = @fair?.night.game else @go.game(@dealt)
 pub var chosen = @fair?.night.chosen else @go.chosen
 pub var airborne: Airborne? = none
+var times_set_out = 0
 
 // The stallholder has taken over this go, so it can't win a prize, and the sliders show their aim.
 pub var is_shown = false
-pub var message: Text = first_message()
+pub var message: Text = first_message(current_address())
 
 live own_aims = @fair?.night.aims else @go.aims
 pub live aim = if @is_shown { @dealt.aims[Int(@chosen)] } else { @own_aims[Int(@chosen)] }
@@ -96,35 +103,75 @@ tested claim if @airborne is none and @fair is some(fair) {
   @game == fair.night.game and @chosen == fair.night.chosen
 }
 
-fn round_in_address() -> Round? {
-  if router.query("stall") is not none { return none }
-  Round.of(try (try router.query("round")).to_int())
+fn current_address() -> Address {
+  Address {
+    round: router.query("round"),
+    stall: router.query("stall"),
+    is_night: router.query("night") is not none,
+  }
 }
 
-fn place_in_address() -> Place {
+fn Address.named_round(self) -> Round? {
+  if @stall is not none { return none }
+  Round.of(try (try @round).to_int())
+}
+
+fn round_at(address: Address) -> Round {
+  address.named_round() else Round.of(@scores.first_unwon()) else 1
+}
+
+fn place_at(address: Address) -> Place {
   claim if Fair.open called { result is :night(_) }
 
   // An address opens a stall only if its night has ended.
   claim if result is :practice(stall) { has_ended(stall.night) returned true }
 
-  if router.query("stall") is some(asked) {
+  if address.stall is some(asked) {
     stall = StallName.from_text(asked) else return :round
     return if has_ended(stall.night) { :practice(stall) } else { :round }
   }
 
-  if router.query("night") is none { :round } else { :night(Fair.open()) }
+  if address.is_night { :night(Fair.open()) } else { :round }
 }
 
-fn first_message() -> Text {
-  if @is_round and router.query("stall") is some(asked) {
+fn first_message(address: Address) -> Text {
+  if @is_round and address.stall is some(asked) {
     "{words.refusal(StallName.from_text(asked))} {welcome()}"
   } else {
     welcome()
   }
 }
 
+// Opens the page afresh, from what the browser keeps now.
+fn open_again(address: Address) {
+  @saved_scores.read_again()
+  match place_at(address) {
+    :round => open_round(round_at(address))
+    :practice(name) => open_practice(name)
+    :night(visit) => {
+      leave_for(:night(visit))
+      set_out_night()
+    }
+  }
+
+  @fair_set_aside = none
+  @message = first_message(address)
+}
+
+task recover_from_force_quit {
+  if await backup.restore() { open_again(@first_address else current_address()) }
+}
+
+// Each save goes with a change to one of these, apart from the end of a won go.
+task back_up_saves {
+  restart on @go, @fair, @scores
+
+  backup.refresh()
+}
+
 fn leave_for(take next: Place) {
   show_answer.stop()
+  @first_address = none
   if @place is :night(visit) { @fair_set_aside = visit }
   @place = next
 }
@@ -154,7 +201,10 @@ pub fn practice(stall: StallNumber) {
   if catch_up() { return }
   night = @fair?.night else panic("the player is in a night")
   if not night.is_over() { panic("a night's stalls are practiced only once it's over") }
-  name = StallName { night: night.number, stall }
+  open_practice(StallName { night: night.number, stall })
+}
+
+fn open_practice(name: StallName) {
   leave_for(:practice(name))
   @dealt = name.deal()
   @go = Go()
@@ -187,6 +237,7 @@ fn set_out(take resumed: Game, pick: Hoop) {
   @game = resumed
   @chosen = pick
   @message = welcome()
+  @times_set_out += 1
 }
 
 fn welcome() -> Text {
@@ -304,11 +355,12 @@ pub action toss() {
 // A won go ends once its card can be seen, whether it was won just now or picked up already won.
 task end_won_go {
   run while tab.visible
-  restart on @round, @is_round, @is_won
+  restart on @times_set_out, @is_won
 
   if @is_shown or not @is_round or not @game.is_won() { return }
   forget_go()
   record_win(@round, @game)
+  backup.refresh()
 }
 
 fn forget_go() {

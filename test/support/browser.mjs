@@ -33,6 +33,7 @@ export class Browser {
   static async use(steps) {
     const browser = new Browser()
     browser.server = await serve(() => browser.site)
+    browser.origin = `http://127.0.0.1:${browser.server.address().port}`
     browser.start()
     try {
       await steps(browser)
@@ -122,7 +123,7 @@ class Tab {
 
   async visit(address) {
     await this.run(() => { window.isLeft = true })
-    await this.send("Page.navigate", { url: `http://127.0.0.1:${this.browser.server.address().port}${address}` })
+    await this.send("Page.navigate", { url: this.browser.origin + address })
     await this.until(() => !window.isLeft && !!document.querySelector("main"))
   }
 }
