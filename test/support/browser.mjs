@@ -121,9 +121,30 @@ class Tab {
     throw new Error(`This never came true: ${code} ${values}`)
   }
 
-  async visit(address) {
-    await this.run(() => { window.isLeft = true })
-    await this.send("Page.navigate", { url: this.browser.origin + address })
+  // Gives true if the page that it comes to had been kept alive.
+  async leaveBy(method, params) {
+    await this.run(() => {
+      window.isLeft = true
+      addEventListener("pageshow", event => {
+        if (event.persisted) Object.assign(window, { isLeft: false, wasKeptAlive: true })
+      })
+    })
+
+    await this.send(method, params)
     await this.until(() => !window.isLeft && !!document.querySelector("main"))
+    return this.run(() => window.wasKeptAlive === true)
+  }
+
+  visit(address) { return this.leaveBy("Page.navigate", { url: this.browser.origin + address }) }
+  reload() { return this.leaveBy("Page.reload") }
+
+  // Back is -1, and Forward is 1.
+  async go(steps) {
+    const { currentIndex, entries } = await this.send("Page.getNavigationHistory")
+    return this.leaveBy("Page.navigateToHistoryEntry", { entryId: entries[currentIndex + steps].id })
+  }
+
+  async press(key) {
+    for (const type of ["keyDown", "keyUp"]) await this.send("Input.dispatchKeyEvent", { type, key })
   }
 }

@@ -4,6 +4,7 @@
 export const roundOne = { Red: [24, 68, 59], Yellow: [-9, 72, 70], Blue: [-20, 69, 35] }
 export const firstStall = { Red: [19, 71, 44], Yellow: [-31, 70, 56], Blue: [-3, 71, 71] }
 export const tooFar = [0, 65, 100]
+export const wide = [80, 72, 15]
 
 export function texts(tab, selector) {
   return tab.run(selector => [...document.querySelectorAll(selector)].map(each => each.textContent), selector)
