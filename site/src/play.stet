@@ -292,6 +292,15 @@ task catch_up_when_seen {
   _ = catch_up()
 }
 
+// Back and Forward bring a page to life just as it was left, and its round may have moved on since.
+task pick_up_go_on_return {
+  loop {
+    await Window.wait_for(["pagehide"])
+    await Window.wait_for(["pageshow"])
+    if @is_round { open_round(@round) }
+  }
+}
+
 task keep_place_in_address {
   restart on @round, @is_night, @practiced
 
