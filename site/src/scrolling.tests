@@ -1,7 +1,10 @@
 // A finger that scrolls the page of a phone.
+import random
 import test_tabs { BrowserTab, css, open_blank_tab }
 import ./aim { Aim }
-import ./player { hoops_down, open_stall, readings, set_aim, tally, toss, toss_well, wild_aim }
+import ./player {
+  hoops_down, open_stall, picture, readings, set_aim, tally, toss, toss_well, wild_aim,
+}
 
 with test_tabs
 
@@ -75,4 +78,36 @@ test "a swipe from a slider scrolls and leaves the aim, but a tap or a sideways 
   tab.finger_up()
   tab.reload()
   expect readings(tab) == ["9.5° right", "75°", "44%"]
+}
+
+// The backup's number goes up with every save, so this shows even one that was taken back.
+fn shown_and_kept(tab: BrowserTab) -> List<Text> {
+  kept = tab.stored_keys(:local).map(key => tab.stored(:local, key) else "none")
+  kept + picture(tab) + sliders.map(each => tab.value(each))
+}
+
+test "wherever a swipe begins, if it scrolls then nothing changes that's shown or kept" {
+  set_time_limit(300s)
+  var rng = random.new(1)
+  for address in ["/?round=1", "/?night"] {
+    tab = open_phone(address)
+    toss(tab, :red, wild_aim)
+    scroll_to_top(tab)
+    page = css("main")
+    (stall, height) = (tab.bounding_box(css("#stall")), tab.bounding_box(page).height)
+    before = shown_and_kept(tab)
+
+    // These are closer together than any control is tall. A finger on the stall never scrolls.
+    for row in 2..((height - 60.0) / 24.0).to_int_clamped(0, 100) {
+      (x, y) = (F64(rng.between(110, 270)), 12.0 + 24.0 * F64(row))
+      if stall.y - 12.0 <= y <= stall.y + stall.height + 12.0 { continue }
+      is_low = y > 650.0
+      if is_low { scroll_to_foot(tab) } else { scroll_to_top(tab) }
+      top = tab.bounding_box(page).y
+      tab.finger_down(page, x, y)
+      tab.finger_move(page, x + F64(rng.between(-30, 30)), if is_low { y + 55.0 } else { y - 55.0 })
+      tab.finger_up()
+      expect tab.bounding_box(page).y != top and shown_and_kept(tab) == before
+    }
+  }
 }
