@@ -1,10 +1,12 @@
 // Aiming by dragging on a picture of the stall.
-import ./aim { Aim }
 import ./camera { Camera }
 import ./hoops { Hoop }
 import ./play
 
-data Drag { pointer: Int, hoop: Hoop, aim_before: Aim }
+data Drag { pointer: Int, hoop: Hoop }
+
+// The browser cancels such a pointer once it turns out to be scrolling.
+pub fn may_scroll(event: PointerEvent) -> Bool { event.touch or event.pen }
 
 pub view AimingPicture(camera: Camera, children: view(), ...svg) {
   var drag: Drag? = none
@@ -15,19 +17,25 @@ pub view AimingPicture(camera: Camera, children: view(), ...svg) {
 
   fn begin(event: PointerEvent) {
     if event.button != 0 or not play.can_toss { return }
-    @drag = Drag { pointer: event.id, hoop: play.chosen, aim_before: play.aim }
+    @drag = Drag { pointer: event.id, hoop: play.chosen }
     follow(event)
   }
 
   fn follow(event: PointerEvent) {
     if not is_dragging(event) { return }
-    play.set_aim(play.aim.toward(camera.floor_at(event.x / event.width, event.y / event.height)))
+    target = camera.floor_at(event.x / event.width, event.y / event.height)
+    play.set_aim(play.aim.toward(target), may_scroll: may_scroll(event))
   }
 
-  // The browser cancels a touch that turns out to be a scroll, which wasn't meant as an aim.
-  fn cancel(event: PointerEvent) {
-    if is_dragging(event) and @drag is some(drag) { play.set_aim(drag.aim_before) }
+  fn lift(event: PointerEvent) {
+    if @drag?.pointer != event.id { return }
     @drag = none
+    play.keep_tried_aims()
+  }
+
+  fn cancel() {
+    @drag = none
+    play.drop_tried_aims()
   }
 
   <svg
@@ -36,8 +44,8 @@ pub view AimingPicture(camera: Camera, children: view(), ...svg) {
     class.can-aim={play.can_toss}
     on.pointerdown={begin(event)}
     on.pointermove={follow(event)}
-    on.pointerup={if @drag?.pointer == event.id { @drag = none }}
-    on.pointercancel={cancel(event)}
+    on.pointerup={lift(event)}
+    on.pointercancel={cancel()}
     ...
   >
     children()

@@ -1,5 +1,5 @@
 import test_tabs { css, open_blank_tab, open_tab }
-import ./player { readings }
+import ./player { open_stall, picture, readings, wait_for_landing }
 
 with test_tabs
 
@@ -43,4 +43,23 @@ test "pressing the hoop in the hand tosses it, and doesn't change its aim" {
   tab = open_tab("/")
   tab.click(css(".grip"))
   expect tab.is_visible("Red is in the air…") and readings(tab) == ["straight", "65°", "45%"]
+}
+
+test "a finger's aim is kept once it lifts, and a toss that's made meanwhile goes where it shows" {
+  set_time_limit(120s)
+  for address in ["/?round=1", "/?night"] {
+    tab = open_stall(address)
+    tab.finger_down(css("#stall"), 387.4, 605.8)
+    tab.finger_up()
+    tab.reload()
+    expect readings(tab) == ["30° right", "65°", "60%"]
+
+    tab.finger_down(css("#stall"), -387.4, 605.8)
+    tab.press("space")
+    wait_for_landing(tab)
+    tab.finger_up()
+    landed = picture(tab)
+    tab.reload()
+    expect picture(tab) == landed and readings(tab) == ["30° left", "65°", "60%"]
+  }
 }

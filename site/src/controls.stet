@@ -1,9 +1,15 @@
 // The panel where the player picks a hoop, sets its aim and tosses it.
 import icons { Icon }
 import ./aim { Aim, highest_arc, lowest_arc, widest_direction }
+import ./aiming { may_scroll }
 import ./hoops { Hoop }
 import ./play
 import ./words { direction_words }
+
+// A slider moves as soon as a finger is on it, before it's known whether that will scroll.
+var is_touched = false
+
+fn set_aim(aim: Aim) { play.set_aim(aim, may_scroll: @is_touched) }
 
 pub view Controls() {
   <section class="controls hoop-{play.chosen.name}" aria-label="Your toss">
@@ -16,7 +22,7 @@ pub view Controls() {
       high={widest_direction}
       setting={play.aim.direction}
       reading={direction_words(play.aim)}
-      on.set={play.set_aim(Aim { ..play.aim, direction: value })}
+      on.set={set_aim(Aim { ..play.aim, direction: value })}
     />
     <Slider
       name="Arc"
@@ -24,7 +30,7 @@ pub view Controls() {
       high={highest_arc}
       setting={play.aim.arc}
       reading="{play.aim.arc}°"
-      on.set={play.set_aim(Aim { ..play.aim, arc: value })}
+      on.set={set_aim(Aim { ..play.aim, arc: value })}
     />
     <Slider
       name="Strength"
@@ -32,7 +38,7 @@ pub view Controls() {
       high={100}
       setting={play.aim.strength}
       reading="{play.aim.strength}%"
-      on.set={play.set_aim(Aim { ..play.aim, strength: value })}
+      on.set={set_aim(Aim { ..play.aim, strength: value })}
     />
     // This isn't `disabled` during a toss, since it would lose the keyboard's focus each time.
     <button id="toss" aria-disabled={not play.can_toss} on.click={play.toss()}>
@@ -61,9 +67,24 @@ view HoopButton(hoop: Hoop) {
 }
 
 view Slider(name: Str, low: Int, high: Int, setting: Int, reading: Str, on.set: Int) {
+  // The browser's own slider would stay where the finger put it, so a scroll gets a new one.
+  var scrolls = 0
+
+  fn lift() {
+    @is_touched = false
+    play.keep_tried_aims()
+  }
+
+  fn cancel() {
+    @is_touched = false
+    @scrolls += 1
+    play.drop_tried_aims()
+  }
+
   <div class="slider">
     <span aria-hidden="true">{name}</span>
     <input
+      key={@scrolls}
       type="range"
       min={low}
       max={high}
@@ -71,6 +92,9 @@ view Slider(name: Str, low: Int, high: Int, setting: Int, reading: Str, on.set: 
       aria-valuetext={reading}
       value={setting}
       on.input={on.set(value.clamp(low, high))}
+      on.pointerdown={@is_touched = may_scroll(event)}
+      on.pointerup={lift()}
+      on.pointercancel={cancel()}
     />
     <span class="reading">{reading}</span>
   </div>

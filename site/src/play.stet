@@ -62,8 +62,11 @@ var times_set_out = 0
 pub var is_shown = false
 pub var message: Text = first_message(current_address())
 
-live own_aims = @fair?.night.aims else @go.aims
-pub live aim = if @is_shown { @dealt.aims[Int(@chosen)] } else { @own_aims[Int(@chosen)] }
+// A finger may turn out to be scrolling, so until it lifts its aims are shown, but not kept.
+var tried_aims: [Aim?; 3] = [none; 3]
+
+live own_aim = @tried_aims[Int(@chosen)] else (@fair?.night.aims else @go.aims)[Int(@chosen)]
+pub live aim = if @is_shown { @dealt.aims[Int(@chosen)] } else { @own_aim }
 pub live is_won = @game.is_won()
 pub live has_card = @is_won or (@landed_fair is some(fair) and fair.night.is_over())
 pub live can_toss = @airborne is none and not @has_card and not @is_shown
@@ -234,6 +237,7 @@ fn set_out(take resumed: Game, pick: Hoop) {
   ask_to_walk_on.stop()
   @is_shown = false
   @airborne = none
+  drop_tried_aims()
   @game = resumed
   @chosen = pick
   @message = welcome()
@@ -333,13 +337,26 @@ fn keep_with_pick(take changed: Go, in_air: Hoop?) {
   keep(changed)
 }
 
-pub fn set_aim(new_aim: Aim) {
+pub fn set_aim(new_aim: Aim, may_scroll: Bool = false) {
   if @is_shown { return }
+  if may_scroll { @tried_aims[Int(@chosen)] = new_aim } else { keep_aim(@chosen, new_aim) }
+}
+
+pub fn keep_tried_aims() {
+  for hoop in Hoop.all {
+    if @tried_aims[Int(hoop)] is some(tried) { keep_aim(hoop, tried) }
+  }
+}
+
+pub fn drop_tried_aims() { @tried_aims = [none; 3] }
+
+fn keep_aim(hoop: Hoop, new_aim: Aim) {
+  @tried_aims[Int(hoop)] = none
   if @is_night {
-    _ = press_at_fair(:aim(@chosen, new_aim))
+    _ = press_at_fair(:aim(hoop, new_aim))
   } else {
     var changed = @go
-    changed.aims[Int(@chosen)] = new_aim
+    changed.aims[Int(hoop)] = new_aim
     keep(changed)
   }
 }
@@ -353,6 +370,7 @@ pub action toss() {
     if not press_at_fair(:move(:toss(@chosen, @aim))) { return }
   } else {
     var changed = @go
+    changed.aims[Int(@chosen)] = @aim
     changed.toss(@chosen)
     keep_with_pick(changed, @chosen)
   }
