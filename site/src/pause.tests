@@ -1,0 +1,64 @@
+// A second press that comes just after one on a card, or on "Are you sure?".
+import test_tabs { BrowserTab, becomes_true, css, wait }
+import ./dealer { deal_stall }
+import ./hoops { Hoop }
+import ./player { night_bar, open_night, open_stall, play_night, readings, tally, toss, win }
+
+with test_tabs
+
+const usual_aim: List<Text> = ["straight", "65°", "45%"]
+
+// Plays up to where this button is on show.
+fn come_to(button: Str) -> BrowserTab {
+  tab = if button is "Next round" | "My turn" {
+    open_stall(browser: button)
+  } else {
+    open_night(browser: button)
+  }
+
+  match button {
+    "Next round" => win(tab)
+    "My turn" => tab.click("Show me")
+    "Next stall" => play_night(tab, "ryb")
+    "Give it up" | "Keep playing" => tab.click("Walk on")
+    else => play_night(tab, "wwwww")
+  }
+
+  if button == "Back to the fair" {
+    tab.visit("/?stall=1-1")
+    for hoop in Hoop.all { toss(tab, hoop, deal_stall(1, 1).aims[Int(hoop)]) }
+  }
+
+  expect becomes_true(20s, () => tab.is_visible(button))
+  wait(1s)
+  tab
+}
+
+test "two quick Spaces on Next stall toss nothing, and one a second later does" {
+  tab = come_to("Next stall")
+  tab.press("space")
+  wait(100ms)
+  tab.press("space")
+  expect night_bar(tab)[1..3] == ["2 of 5", "19"]
+  expect tally(tab)[1] == "0" and readings(tab) == usual_aim
+  wait(1s)
+  tab.press("space")
+  expect night_bar(tab)[1..3] == ["2 of 5", "18"] and tab.is_visible("Red is in the air…")
+}
+
+test "a double click opens what one click does, with no toss and the usual aim" {
+  set_time_limit(180s)
+  for (button, address, bar) in [
+    ("Next stall", "?night", "1, 2 of 5, 19, 5, none"),
+    ("Give it up", "?night", "1, 2 of 5, 22, 0, none"),
+    ("Practice stall 3, no prize", "?stall=1-3", ""),
+    ("Next night", "?night", "2, 1 of 5, 22, 0, 0"),
+    ("Next round", "?round=2", ""),
+  ] {
+    tab = come_to(button)
+    tab.double_click(button)
+    expect tab.address().ends_with(address) and night_bar(tab).join(", ") == bar
+    expect tally(tab)[1] == "0" and readings(tab) == usual_aim
+    tab.close()
+  }
+}
