@@ -2,7 +2,9 @@
 import test_tabs { BrowserTab, becomes_true, css, wait }
 import ./dealer { deal_stall }
 import ./hoops { Hoop }
-import ./player { night_bar, open_night, open_stall, play_night, readings, tally, toss, win }
+import ./player {
+  night_bar, open_night, open_stall, play_night, readings, shown_and_kept, tally, toss, win,
+}
 
 with test_tabs
 
@@ -59,6 +61,46 @@ test "a double click opens what one click does, with no toss and the usual aim" 
     tab.double_click(button)
     expect tab.address().ends_with(address) and night_bar(tab).join(", ") == bar
     expect tally(tab)[1] == "0" and readings(tab) == usual_aim
+    tab.close()
+  }
+}
+
+fn click_and_tap_everything(tab: BrowserTab) {
+  (page, origin) = (css("main"), tab.bounding_box(css("main")))
+  for box in tab.bounding_boxes(css(":is(button, input, #stall, #plan, .grip)")) {
+    (x, y) = (box.x - origin.x + box.width * 0.4, box.y - origin.y + box.height * 0.4)
+    tab.point_at(page, x, y)
+    tab.pointer_down()
+    tab.pointer_up()
+    tab.finger_down(page, x, y)
+    tab.finger_up()
+  }
+}
+
+fn press_space_and_enter(tab: BrowserTab) {
+  for key in ["space", "enter"] { tab.press(key) }
+  for button in ["Night at the fair", "Round 5", "Blue hoop", css("#toss"), "Hint (+1 toss)"] {
+    for key in ["space", "enter"] { tab.press_in(button, key) }
+  }
+}
+
+test "for half a second after any card's button or answer, no press does anything, and then one does" {
+  set_time_limit(600s)
+  for button in [
+    "Next round", "My turn", "Next stall", "Next night", "Practice stall 3, no prize",
+    "Back to the fair", "Give it up", "Keep playing",
+  ] {
+    tab = come_to(button)
+    tab.click(button)
+    after_one_press = shown_and_kept(tab)
+    wait(450ms)
+    press_space_and_enter(tab)
+    expect shown_and_kept(tab) == after_one_press
+    click_and_tap_everything(tab)
+    expect shown_and_kept(tab) == after_one_press and tab.count(css("dialog[open]")) == 0
+    wait(50ms)
+    tab.click("Round 5")
+    expect tab.address().ends_with("?round=5")
     tab.close()
   }
 }

@@ -9,6 +9,8 @@ import ./samples { scripted_toss }
 // This falls in the near right corner, clear of every bottle in the first round.
 pub const wild_aim = Aim { direction: 80, arc: 72, strength: 15 }
 
+pub const sliders: List<Text> = ["Direction", "Arc", "Strength"]
+
 // A toss is worked out before it's shown, so a low frame rate only saves time. Sound is off,
 // since it would move every test from the simulated browser to Chromium.
 pub fn open_stall(address: Str = "/", browser: Str = "tab") -> BrowserTab {
@@ -115,4 +117,10 @@ pub fn picture(tab: BrowserTab) -> List<Text> {
   }
 
   seen
+}
+
+// The backup's number goes up with every save, so this shows even one that was taken back.
+pub fn shown_and_kept(tab: BrowserTab) -> List<Text> {
+  kept = tab.stored_keys(:local).map(key => tab.stored(:local, key) else "none")
+  kept + picture(tab) + sliders.map(each => tab.value(each)) + [tab.address()]
 }

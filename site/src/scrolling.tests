@@ -3,12 +3,10 @@ import random
 import test_tabs { BrowserTab, css, open_blank_tab }
 import ./aim { Aim }
 import ./player {
-  hoops_down, open_stall, picture, readings, set_aim, tally, toss, toss_well, wild_aim,
+  hoops_down, open_stall, readings, set_aim, shown_and_kept, sliders, tally, toss, toss_well, wild_aim,
 }
 
 with test_tabs
-
-const sliders: List<Text> = ["Direction", "Arc", "Strength"]
 
 fn open_phone(address: Str) -> BrowserTab {
   tab = open_blank_tab()
@@ -78,12 +76,6 @@ test "a swipe from a slider scrolls and leaves the aim, but a tap or a sideways 
   tab.finger_up()
   tab.reload()
   expect readings(tab) == ["9.5° right", "75°", "44%"]
-}
-
-// The backup's number goes up with every save, so this shows even one that was taken back.
-fn shown_and_kept(tab: BrowserTab) -> List<Text> {
-  kept = tab.stored_keys(:local).map(key => tab.stored(:local, key) else "none")
-  kept + picture(tab) + sliders.map(each => tab.value(each))
 }
 
 test "wherever a swipe begins, if it scrolls then nothing changes that's shown or kept" {
