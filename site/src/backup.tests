@@ -4,7 +4,8 @@ import test_tabs { BrowserTab, css, open_blank_tab, wait }
 import ./dealer { deal }
 import ./hoops { Hoop }
 import ./player {
-  launch, night_bar, open_stall, picture, play_night, set_aim, tally, toss, toss_well, wild_aim,
+  answer, launch, night_bar, open_stall, picture, play_night, set_aim, tally, toss, toss_well,
+  wild_aim,
 }
 import ./samples { random_aim }
 
@@ -47,7 +48,7 @@ fn play_at_random(tab: BrowserTab, edit rng: Rng) {
   round: dealer.Round = if rng.below(2) == 0 { 1 } else { 2 }
   tab.click(if step < 3 { css(".round", text: "{round}") } else { "Night at the fair" })
   wait(1s)
-  if tab.is_visible("Next night") { return tab.click("Next night") }
+  if tab.is_visible("Next night") { return answer(tab, "Next night") }
   match step {
     _ if tab.is_disabled(css("#toss")) => {}
     0 => for each in Hoop.all {

@@ -3,6 +3,7 @@ import icons { Icon }
 import ./aim { Aim, highest_arc, lowest_arc, widest_direction }
 import ./aiming { may_scroll }
 import ./hoops { Hoop }
+import ./pause
 import ./play
 import ./words { direction_words }
 
@@ -86,6 +87,7 @@ view Slider(name: Str, low: Int, high: Int, setting: Int, reading: Str, on.set: 
     <input
       key={@scrolls}
       type="range"
+      class.paused={pause.is_on}
       min={low}
       max={high}
       aria-label={name}

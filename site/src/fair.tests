@@ -2,8 +2,8 @@
 import test_tabs { BrowserTab, css, role, wait }
 import ./dealer { deal }
 import ./player {
-  closing_card, hoops_down, launch, message, night_bar, open_night, open_stall, picture, play_night,
-  purse, set_aim, stall_deal, tally, toss, toss_well, wild_aim,
+  answer, closing_card, hoops_down, launch, message, night_bar, open_night, open_stall, picture,
+  play_night, purse, set_aim, stall_deal, tally, toss, toss_well, wild_aim,
 }
 import ./samples { played }
 
@@ -57,7 +57,7 @@ test "the best night has the most tickets, then the most tosses left, and then c
       "5 tickets, with {left} tosses left",
       "Your best is night 1: 5 tickets, with 19 tosses left.",
     ]
-    tab.click("Next night")
+    answer(tab, "Next night")
   }
 
   play_night(tab, "Rryb n Rryb n www")
@@ -79,7 +79,7 @@ test "a damaged night is dropped, and the next begins with the best unharmed" {
   set_time_limit(120s)
   tab = open_night()
   play_night(tab, "ryb n ryb n ryb n ryb n ryb")
-  tab.click("Next night")
+  answer(tab, "Next night")
   play_night(tab, "R")
   tab.store(:local, "fair/night", "not a night")
   tab.reload()
@@ -110,7 +110,7 @@ test "a night that's missing, out of turn or against the rules is dropped too" {
 test "damage to the count of nights, or to the best, doesn't harm the night" {
   tab = open_night()
   play_night(tab, "wwwww")
-  tab.click("Next night")
+  answer(tab, "Next night")
   play_night(tab, "?")
   for damage in ["", "-1", "9223372036854775807"] {
     for key in ["fair/begun", "fair/best"] { tab.store(:local, key, damage, is_heard: false) }
@@ -152,7 +152,7 @@ test "a browser that never saves goes from night to night, and knows the best" {
   tab.click("Night at the fair")
   expect tab.is_visible(warning)
   play_night(tab, "ryb n wwww")
-  tab.click("Next night")
+  answer(tab, "Next night")
   expect night_bar(tab) == ["2", "1 of 5", "22", "0", "5"] and tab.is_visible(warning)
 }
 

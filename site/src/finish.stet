@@ -4,6 +4,7 @@ import ./dealer { Round, StallNumber, last_stall }
 import ./fair { Fair }
 import ./hoops { Hoop }
 import ./night { Night }
+import ./pause
 import ./play
 import ./prize_art { PrizeIcon }
 import ./prizes { prize_for }
@@ -31,16 +32,19 @@ view Finish() {
       if play.is_night { <p>"It's worth {words.tickets(@prize.tickets)}."</p> }
     </div>
     if play.is_night {
-      <button class="primary" autofocus on.click={play.next_stall()}>"Next stall"</button>
+      <CardButton class="primary" autofocus on.press={play.next_stall()}>"Next stall"</CardButton>
     } else if play.practiced is not none {
-      <button class="primary" autofocus on.click={play.open_night()}>"Back to the fair"</button>
+      <CardButton class="primary" autofocus on.press={play.open_night()}>
+        "Back to the fair"
+      </CardButton>
     } else if Round.of(play.round + 1) is some(next) {
-      <button class="primary" autofocus on.click={play.open_round(next)}>"Next round"</button>
+      <CardButton class="primary" autofocus on.press={play.open_round(next)}>
+        "Next round"
+      </CardButton>
     }
   </section>
 }
 
-// Its button is at the top, so that a double click can't land on the next night's hoop and toss it.
 view Closing(fair: Fair) {
   live night = fair.night
 
@@ -49,7 +53,7 @@ view Closing(fair: Fair) {
       <h2>"Night {@night.number} is over"</h2>
       <p>{words.closing(@night)}</p>
     </div>
-    <button class="primary" autofocus on.click={play.next_night()}>"Next night"</button>
+    <CardButton class="primary" autofocus on.press={play.next_night()}>"Next night"</CardButton>
     <ol aria-label="Each stall's prize">
       for stall in 1..=last_stall {
         <li><StallButton night={@night} stall={stall}/></li>
@@ -69,14 +73,14 @@ view StallButton(night: Night, stall: StallNumber) {
   live prize = night.prizes.get(stall - 1) else none
   live result = @prize?.title else (if stall > night.stall { "not reached" } else { "no prize" })
 
-  <button aria-label="Practice stall {stall}, {@result}" on.click={play.practice(stall)}>
+  <CardButton aria-label="Practice stall {stall}, {@result}" on.press={play.practice(stall)}>
     if @prize is some(prize) {
       <PrizeIcon class="prize" prize={prize}/>
     } else {
       <span class="blank"></span>
     }
     {@result}
-  </button>
+  </CardButton>
 }
 
 view Shown() {
@@ -85,8 +89,20 @@ view Shown() {
       <h2>"Like that!"</h2>
       <p>"There's no prize for watching."</p>
     </div>
-    <button class="primary" autofocus on.click={play.start_over()}>"My turn"</button>
+    <CardButton class="primary" autofocus on.press={play.start_over()}>"My turn"</CardButton>
   </section>
+}
+
+view CardButton(on.press, children: view(), ...button) {
+  <button
+    on.click={
+      pause.begin()
+      on.press()
+    }
+    ...
+  >
+    children()
+  </button>
 }
 
 // The pieces are scattered by multiples that share no pattern, since a view can't be random.

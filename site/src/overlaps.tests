@@ -6,7 +6,7 @@ import ./dealer { Deal, Round, deal, deal_stall }
 import ./flight { fly }
 import ./floor { Spot, resting_spot }
 import ./onlooker { Picture, Place, dots }
-import ./player { open_night, open_stall, play_night, toss }
+import ./player { answer, open_night, open_stall, play_night, toss }
 import ./samples { random_aim }
 import ./vector { Vector }
 
@@ -120,7 +120,7 @@ test "the words on the shelf are clear of a bottle at the very back" {
   set_time_limit(120s)
   tab = open_night()
   play_night(tab, "wwwww")
-  tab.click("Next night")
+  answer(tab, "Next night")
   spots = deal_stall(2, 1).puzzle.spots()
   expect spots.has(Spot { x: -233, y: 1030 })
   for spot in spots { expect tab.count(css(Picture.stall.bottle(spot))) == 1 }

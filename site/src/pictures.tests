@@ -9,7 +9,7 @@ import ./onlooker {
   Mark, Picture, Place, attribute, corners, dots, encloses, expect_ring, lying_outline, mark,
   number,
 }
-import ./player { open_stall, tally, toss, toss_well, win }
+import ./player { answer, open_stall, tally, toss, toss_well, win }
 import ./samples { random_aim }
 import ./vector { Vector }
 import ./words { label_words }
@@ -31,7 +31,7 @@ test "each bottle stands at its own spot and wears its own label, however the ro
   tab = open_stall()
   expect_bottles_of(tab, 1)
   win(tab)
-  tab.click("Next round")
+  answer(tab, "Next round")
   expect_bottles_of(tab, 2)
   tab.click("Round 7")
   expect_bottles_of(tab, 7)

@@ -13,6 +13,7 @@ import ./go { Go }
 import ./hoops { Hoop }
 import ./kept
 import ./night { Night }
+import ./pause
 import ./prizes { Prize, Scores, prizes_between }
 import ./sound
 import ./stall_name { StallName }
@@ -422,6 +423,7 @@ pub action ask_to_walk_on() {
     is_destructive: true,
   )
 
+  pause.begin()
   if is_sure { move_on(:move(:walk_on)) }
 }
 

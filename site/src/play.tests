@@ -1,6 +1,6 @@
 import test_tabs { becomes_true, css, wait }
 import ./aim { Aim }
-import ./player { message, open_stall, readings, tally, toss, toss_well, wild_aim, win }
+import ./player { answer, message, open_stall, readings, tally, toss, toss_well, wild_aim, win }
 
 with test_tabs
 
@@ -40,7 +40,7 @@ test "the stallholder wins the round, but not a prize, and gives the player's ai
   expect readings(tab) == ["12° right", "68°", "59%"]
   expect becomes_true(20s, () => tab.is_visible("Like that!"))
   expect tally(tab) == ["9 of 9", "3"] and tab.count(css("nav .won")) == 0
-  tab.click("My turn")
+  answer(tab, "My turn")
   expect readings(tab) == ["40° right", "72°", "15%"]
   win(tab)
   expect tab.count(css("nav .won")) == 1

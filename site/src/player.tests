@@ -31,6 +31,12 @@ pub fn set_aim(tab: BrowserTab, hoop: Hoop, aim: Aim) {
   tab.type("Strength", "{aim.strength}")
 }
 
+// Presses a button on a card or a question, and waits until another press would count.
+pub fn answer(tab: BrowserTab, button: Str) {
+  tab.click(button)
+  wait(500ms)
+}
+
 pub fn wait_for_landing(tab: BrowserTab) {
   expect becomes_true(10s, () => not message(tab).ends_with("in the air…"))
 }
@@ -92,8 +98,11 @@ pub fn play_night(tab: BrowserTab, script: Str) {
   for letter in script.replace(" ", "").bytes {
     match letter {
       '?' => tab.click("Hint (+1 toss)")
-      'w' => for button in ["Walk on", "Give it up"] { tab.click(button) }
-      'n' => tab.click("Next stall")
+      'w' => {
+        tab.click("Walk on")
+        answer(tab, "Give it up")
+      }
+      'n' => answer(tab, "Next stall")
       else => {
         (hoop, aim) = scripted_toss(stall_deal(tab), letter)
         toss(tab, hoop, aim)

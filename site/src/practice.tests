@@ -5,8 +5,8 @@ import ./dealer { Deal, deal, deal_stall }
 import ./hoops { Hoop }
 import ./onlooker { attribute, lying_outline }
 import ./player {
-  closing_card, hoops_down, launch, message, night_bar, open_night, open_stall, picture, play_night,
-  readings, on_offer, tally, toss, toss_well, wild_aim,
+  answer, closing_card, hoops_down, launch, message, night_bar, open_night, open_stall, picture,
+  play_night, readings, on_offer, tally, toss, toss_well, wild_aim,
 }
 import ./samples { random_aim, scripted_toss }
 
@@ -52,7 +52,7 @@ fn all_kept(tab: BrowserTab) -> List<(Text, Text?)> {
 test "a stall's address opens it fresh each time, and leaves the next night as it was" {
   set_time_limit(120s)
   tab = after_night(short_night)
-  tab.click("Next night")
+  answer(tab, "Next night")
   play_night(tab, "R")
   night = picture(tab)
   tab.visit("/?stall=1-5")
@@ -156,11 +156,11 @@ test "practice goes on while another tab plays the night, and then goes back to 
   tab = open_stall("/?stall=1-1")
   toss_at(tab, deal_stall(1, 1), "r")
   launch(tab, :yellow, deal_stall(1, 1).aims[1])
-  other.click("Next night")
+  answer(other, "Next night")
   play_night(other, "R")
   expect becomes_true(10s, () => hoops_down(tab) == 2)
   toss_at(tab, deal_stall(1, 1), "b")
-  tab.click("Back to the fair")
+  answer(tab, "Back to the fair")
   expect night_bar(tab)[..3] == ["2", "1 of 5", "21"] and picture(tab) == picture(other)
 }
 
@@ -171,7 +171,7 @@ test "a stall that was given up can be watched and won, and the closing card sta
   play_night(tab, "www")
   (card, before) = (closing_card(tab), all_kept(tab))
   expect tab.is_visible("Press a stall to practice it.")
-  tab.click("Practice stall 3, no prize")
+  answer(tab, "Practice stall 3, no prize")
   expect title(tab) == "Practice: night 1, stall 3" and tab.address().ends_with("?stall=1-3")
   expect floor_of(tab) == given_up and tab.texts(css(".forecast"))[0].starts_with("Fresh breeze")
   expect hoops_down(tab) == 0 and tally(tab)[1] == "0" and on_offer(tab).size == 3
@@ -181,11 +181,11 @@ test "a stall that was given up can be watched and won, and the closing card sta
   tab.click("Show me")
   expect becomes_true(20s, () => tab.is_visible("Like that!"))
   expect tally(tab) == ["9 of 9", "3"]
-  tab.click("My turn")
+  answer(tab, "My turn")
   toss_at(tab, deal_stall(1, 3), "ryb")
   expect tab.texts(css(".finish :is(p, button)")) == ["3 tosses win the bear.", "Back to the fair"]
   expect tab.is_focused("Back to the fair")
-  tab.click("Back to the fair")
+  answer(tab, "Back to the fair")
   expect closing_card(tab) == card and tab.address().ends_with("?night")
   expect card[..6]
     == ["bear", "no prize", "no prize", "no prize", "no prize", "5 tickets, with 19 tosses left"]
@@ -198,7 +198,7 @@ test "a stall that wasn't reached can be won, which changes no round and no best
   toss(tab, :red, wild_aim)
   tab.click("Night at the fair")
   play_night(tab, "R".repeat(20))
-  tab.click("Practice stall 4, not reached")
+  answer(tab, "Practice stall 4, not reached")
   expect readings(tab) == usual_aim and tally(tab)[1] == "0"
   toss_at(tab, deal_stall(1, 4), "ryb")
   expect tab.is_visible("3 tosses win the bear.")
@@ -212,7 +212,7 @@ test "each stall has the floor that its night gave it, and a toss lands where it
   set_time_limit(180s)
   var rng = random.new(1)
   tab = after_night("wwwww")
-  tab.click("Next night")
+  answer(tab, "Next night")
   aims = List.filled_by(5, _ => random_aim(edit rng))
   floors = aims.map(aim => {
     toss(tab, :yellow, aim)
@@ -222,7 +222,7 @@ test "each stall has the floor that its night gave it, and a toss lands where it
   })
 
   for index, aim in aims {
-    tab.click(stall_button(index + 1))
+    answer(tab, stall_button(index + 1))
     expect title(tab) == "Practice: night 2, stall {index + 1}"
     expect tab.is_visible("Toss red") and readings(tab) == usual_aim
     if index % 2 == 1 { tab.reload() }
@@ -239,7 +239,7 @@ test "a night that couldn't be saved can be practiced from its card, and is ther
   tab.click("Night at the fair")
   play_night(tab, "?wwwww")
   card = closing_card(tab)
-  tab.click(stall_button(2))
+  answer(tab, stall_button(2))
   expect title(tab) == "Practice: night 1, stall 2"
   tab.click("Night at the fair")
   expect closing_card(tab) == card and card[5] == "0 tickets, with 21 tosses left"
@@ -259,6 +259,7 @@ test "on a phone the closing card fits, and each stall opens by a tap, or by Tab
     for _ in 0..stall { tab.press("tab") }
     expect tab.is_focused(stall_button(stall))
     tab.press("enter")
+    wait(500ms)
     expect title(tab) == "Practice: night 1, stall {stall}"
     tab.press("space")
     expect message(tab) == "Red is in the air…"
@@ -267,6 +268,7 @@ test "on a phone the closing card fits, and each stall opens by a tap, or by Tab
     button = tab.bounding_box(stall_button(stall))
     expect button.width >= 44.0 and button.height >= 44.0
     tab.tap(stall_button(stall))
+    wait(500ms)
     expect title(tab) == "Practice: night 1, stall {stall}" and readings(tab) == usual_aim
     tab.click("Night at the fair")
   }
@@ -289,17 +291,16 @@ test "practice fits the window as a round does, with the longest name that a sta
 test "random play in practice breaks nothing" {
   set_time_limit(120s)
   tab = after_night("wwwww")
-  tab.click(stall_button(3))
+  answer(tab, stall_button(3))
   tab.run_random_steps(40)
 }
 
-// On a phone, "Next night" appears just where "Back to the fair" was. Stet ignores the second
-// press.
+// On a phone, "Next night" appears just where "Back to the fair" was.
 test "a double click on the way back to the fair doesn't go on to the next night" {
   set_time_limit(120s)
   tab = after_night("wwwww")
   tab.resize(390, 800)
-  tab.click(stall_button(1))
+  answer(tab, stall_button(1))
   toss_at(tab, deal_stall(1, 1), "ryb")
   wait(1s)
   back = tab.bounding_box("Back to the fair")
@@ -307,7 +308,7 @@ test "a double click on the way back to the fair doesn't go on to the next night
   expect night_bar(tab)[0] == "1"
   wait(1s)
   expect tab.bounding_box("Next night").overlaps(back)
-  tab.click("Next night")
+  answer(tab, "Next night")
   expect night_bar(tab)[0] == "2"
 }
 

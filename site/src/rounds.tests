@@ -1,5 +1,5 @@
 import test_tabs { BrowserTab, css, wait }
-import ./player { message, open_stall, readings, state_of_play, tally, toss, wild_aim, win }
+import ./player { answer, message, open_stall, readings, state_of_play, tally, toss, wild_aim, win }
 
 with test_tabs
 
@@ -12,7 +12,7 @@ test "a round that's won takes no more tosses, and leads to the next" {
   expect tab.is_visible("All nine!") and tab.is_focused("Next round")
   tab.press_in("Arc", "space")
   expect tally(tab) == ["9 of 9", "3"]
-  tab.click("Next round")
+  answer(tab, "Next round")
   expect current_round(tab) == ["2"] and tab.address().ends_with("?round=2")
   expect tally(tab)[1] == "0" and tab.count(css(".lying")) == 0
   expect readings(tab) == ["straight", "65°", "45%"]
@@ -52,7 +52,7 @@ test "the row turns by itself to a round that's opened" {
   tab = open_stall("/?round=9")
   for _ in 0..3 { tab.click("Later rounds") }
   win(tab, round: 9)
-  tab.click("Next round")
+  answer(tab, "Next round")
   expect tab.texts(css(".round"))[0] == "10" and current_round(tab) == ["10"]
 }
 

@@ -3,7 +3,8 @@ import random
 import test_tabs { BrowserTab, css, open_blank_tab }
 import ./aim { Aim }
 import ./player {
-  hoops_down, open_stall, readings, set_aim, shown_and_kept, sliders, tally, toss, toss_well, wild_aim,
+  hoops_down, open_stall, readings, set_aim, shown_and_kept, sliders, tally, toss, toss_well,
+  wild_aim,
 }
 
 with test_tabs
