@@ -1,7 +1,14 @@
 // The closing card stays until the player means to leave it.
-import test_tabs { BrowserTab, wait }
+import test_tabs { BrowserTab, css, wait }
 import ./aim { Aim }
-import ./player { night_bar, open_night, set_aim, wait_for_landing }
+import ./dealer { deal_stall }
+import ./diary { Diary }
+import ./hoops { Hoop }
+import ./night { Night }
+import ./player {
+  answer, night_bar, open_night, play_night, set_aim, shown_and_kept, toss, wait_for_landing,
+}
+import ./samples { played }
 
 with test_tabs
 
@@ -28,4 +35,75 @@ test "a Space too many leaves the closing card, and Tab and Space begin the next
 
   for key in ["tab", "space"] { tab.press(key) }
   expect night_bar(tab)[..3] == ["2", "1 of 5", "22"]
+}
+
+type Way =
+  | last_win
+  | walking_on
+  | night_button
+  | back_to_the_fair
+  | another_tab
+  | another_tab_over_a_card
+  | a_later_night
+
+fn come_to_closing_card(tab: BrowserTab, way: Way) {
+  play_night(tab, match way {
+    :last_win => "wwww ryb"
+    :another_tab => ""
+    :another_tab_over_a_card => "ryb"
+    else => "wwwww"
+  })
+
+  match way {
+    :last_win | :walking_on => {}
+    :night_button => for button in ["Round 1", "Night at the fair"] {
+      tab.press_in(button, "space")
+    }
+    :back_to_the_fair => {
+      answer(tab, "Practice stall 1, no prize")
+      for hoop in Hoop.all { toss(tab, hoop, deal_stall(1, 1).aims[Int(hoop)]) }
+      tab.press("space")
+    }
+    :another_tab | :another_tab_over_a_card => keep_from_afar(tab, played(Night(1), "ryb n wwww"))
+    :a_later_night => {
+      tab.focus("Next night")
+      keep_from_afar(tab, played(Night(2), "wwwww"))
+    }
+  }
+}
+
+fn keep_from_afar(tab: BrowserTab, night: Night) {
+  tab.store(:local, "fair/night", Diary.of(night).text())
+}
+
+test "however the closing card comes, Space and Enter press nothing until Tab has moved to it" {
+  set_time_limit(180s)
+  for way in Way.all {
+    tab = open_night(browser: way.name)
+    come_to_closing_card(tab, way)
+    expect tab.count(css(".closing")) == 1
+    before = shown_and_kept(tab)
+    press_too_many(tab)
+    expect shown_and_kept(tab) == before
+    for key in ["1", "left"] { tab.press(key) }
+    press_too_many(tab)
+    expect tab.count(css(".closing")) == 1
+    tab.press("tab")
+    expect tab.is_focused("Next night")
+    tab.press("enter")
+    expect night_bar(tab)[1..3] == ["1 of 5", "22"] and tab.count(css(".closing")) == 0
+  }
+}
+
+test "on the other cards, one Space still presses the button" {
+  tab = open_night()
+  tab.click("Round 1")
+  tab.click("Show me")
+  wait(20s)
+  tab.press("space")
+  expect tab.count(css(".finish")) == 0
+  wait(500ms)
+  for hoop in Hoop.all { toss(tab, hoop, dealer.deal(1).aims[Int(hoop)]) }
+  tab.press("space")
+  expect tab.address().ends_with("?round=2")
 }
