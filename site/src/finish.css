@@ -21,7 +21,7 @@ h2 { margin: 0; font: bold 1.6rem var(--font-heading); color: inherit }
 p { margin: 0; color: #54435f }
 button { flex: none; height: 44px; color: var(--cream); background: #116f70; font-weight: bold }
 
-.closing { display: grid; grid-template-columns: 1fr auto; row-gap: 8px }
+.closing { display: grid; grid-template-columns: 1fr auto; row-gap: 8px; outline: none }
 .closing > :is(ol, p) { grid-column: 1 / -1; text-align: center }
 .closing ol { display: grid; grid-template-columns: repeat(5, 1fr); gap: 4px; margin: 0; padding: 0 }
 .closing li { display: grid; margin: 0; font-size: 0.85rem }

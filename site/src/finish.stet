@@ -13,7 +13,7 @@ import ./words
 pub view Card() {
   if play.is_won and not play.is_shown { <Confetti/> }
   if play.landed_fair is some(fair) and fair.night.is_over() {
-    <Closing fair={fair}/>
+    <Closing key={fair.night.number} fair={fair}/>
   } else if play.is_shown {
     <Shown/>
   } else {
@@ -45,15 +45,16 @@ view Finish() {
   </section>
 }
 
+// The card takes the focus in place of a button, since the player may still be tossing with Space.
 view Closing(fair: Fair) {
   live night = fair.night
 
-  <section class="finish closing" aria-label="Result">
+  <section class="finish closing" aria-label="Result" tabindex="-1" autofocus>
     <div class="words">
       <h2>"Night {@night.number} is over"</h2>
       <p>{words.closing(@night)}</p>
     </div>
-    <CardButton class="primary" autofocus on.press={play.next_night()}>"Next night"</CardButton>
+    <CardButton class="primary" on.press={play.next_night()}>"Next night"</CardButton>
     <ol aria-label="Each stall's prize">
       for stall in 1..=last_stall {
         <li><StallButton night={@night} stall={stall}/></li>

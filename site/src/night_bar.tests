@@ -87,7 +87,7 @@ test "the night ends when the toss that leaves too few has landed" {
     "0 tickets, with 2 tosses left",
   ]
   expect tab.is_visible("The purse can't pay for the hoops that aren't right yet.")
-  expect on_offer(tab).is_empty() and tab.is_focused("Next night")
+  expect on_offer(tab).is_empty() and tab.is_focused(css(".closing"))
   for button in ["Toss red again", "Hint (+1 toss)", "Walk on"] { tab.press_in(button, "enter") }
   expect purse(tab) == "2" and not tab.is_visible("Give it up")
 }
@@ -165,7 +165,7 @@ test "a night fits the window, with its toss button in view, and its closing car
   }
 
   play_night(tab, "wwwww")
-  expect tab.is_focused("Next night")
+  expect tab.is_focused(css(".closing"))
   wait(1s)
   for (width, height) in windows {
     tab.resize(width, height)

@@ -255,6 +255,7 @@ test "on a phone the closing card fits, and each stall opens by a tap, or by Tab
   expect card.y + card.height <= stage.y + stage.height
   expect not tab.overflows_horizontally(css(".closing"))
   for stall in 1..=5 {
+    tab.press("tab")
     expect tab.is_focused("Next night")
     for _ in 0..stall { tab.press("tab") }
     expect tab.is_focused(stall_button(stall))
