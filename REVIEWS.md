@@ -1,5 +1,8 @@
 # Reviews
 
+The three bugs below have been mended, and so have the double presses, the Space that lost the
+closing card, and scrolling from a slider. The rest of what's left for the owner is still open.
+
 ## 2027-01-09, at 832a8dd
 
 I played the built site in Chromium, with mouse, touch and keys, in windows from 320 to 1280 pixels

@@ -57,6 +57,8 @@ var go = if @is_round { kept.load(@round) } else { Go() }
 pub var game = @fair?.night.game else @go.game(@dealt)
 pub var chosen = @fair?.night.chosen else @go.chosen
 pub var airborne: Airborne? = none
+
+// This tells a go that's been set out again from the same one that was on show before.
 var times_set_out = 0
 
 // The stallholder has taken over this go, so it can't win a prize, and the sliders show their aim.
