@@ -17,6 +17,12 @@ async function forceQuit(browser) {
   await browser.forceQuit()
 }
 
+// The page hears no press for half a second after one on a card or a question.
+async function pressAndWait(tab, name) {
+  await click(tab, name)
+  await sleep(1000)
+}
+
 // Chromium writes a site's first texts to the disk after five seconds, and then about once a minute.
 const firstWrite = 15_000
 
@@ -73,6 +79,26 @@ describe("after a force quit", { concurrency: true }, () => {
     assert.deepEqual(await texts(tab, "[aria-current=true]"), ["2"])
     await click(tab, "Round 1, bear won")
     assert.deepEqual(await floor(tab), [0, "2 of 9", "0"])
+  }))
+
+  it("a finished night's stall can be practiced, and the next night goes on", () => Browser.use(async browser => {
+    let tab = await browser.open("/?night")
+    await win(tab, firstStall)
+    await pressAndWait(tab, "Next stall")
+    for (let count = 0; count < 4; count++) {
+      await click(tab, "Walk on")
+      await pressAndWait(tab, "Give it up")
+    }
+
+    await pressAndWait(tab, "Next night")
+    await click(tab, "Hint")
+    await forceQuit(browser)
+
+    tab = await openWithFilesHeld(browser, "/?stall=1-3")
+    await tab.run(() => letFilesCome())
+    await expectSoon(() => texts(tab, "h1"), ["Practice: night 1, stall 3"])
+    await click(tab, "Night at the fair")
+    assert.deepEqual(await nightBar(tab), ["2", "1 of 5", "21", "0", "5"])
   }))
 
   it("nothing that's pressed before the play comes back loses it, nor does another force quit", () => Browser.use(async browser => {

@@ -3,7 +3,7 @@
 import assert from "node:assert/strict"
 import { describe, it } from "node:test"
 import { Browser } from "./support/browser.mjs"
-import { click, floor, launch, roundOne, texts, toss, wide, win } from "./support/player.mjs"
+import { click, firstStall, floor, launch, nightBar, roundOne, texts, toss, wide, win } from "./support/player.mjs"
 
 async function playOnInALaterPage(browser) {
   const tab = await browser.open("/?round=1")
@@ -73,6 +73,21 @@ describe("going back", { concurrency: true }, () => {
     await tab.go(-1)
     assert.deepEqual(await floor(tab), [0, "2 of 9", "0"])
     assert.deepEqual(await texts(tab, ".round:has(.duck)"), ["1"])
+  }))
+
+  it("to a night shows the toss and the hint that came later", () => Browser.use(async browser => {
+    const tab = await browser.open("/?night")
+    await toss(tab, "Red", firstStall.Red)
+    await tab.visit("/")
+    await click(tab, "Night at the fair")
+    await click(tab, "Hint")
+    await toss(tab, "Yellow", firstStall.Yellow)
+    await tab.go(-1)
+    assert.equal((await floor(tab))[0], 2)
+    assert.equal((await nightBar(tab))[2], "19")
+    assert.deepEqual(await texts(tab, "#toss"), ["Toss blue"])
+    await toss(tab, "Blue", firstStall.Blue)
+    assert.deepEqual(await texts(tab, ".finish p"), ["4 tosses win the duck.", "It's worth 3 tickets."])
   }))
 
   it("or forward shows what a reload does, however each page was left", () => {

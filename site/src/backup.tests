@@ -2,12 +2,14 @@
 import random { Rng }
 import test_tabs { BrowserTab, css, open_blank_tab, wait }
 import ./dealer { deal }
+import ./diary { Diary }
 import ./hoops { Hoop }
+import ./night { Night }
 import ./player {
   answer, launch, night_bar, open_stall, picture, play_night, set_aim, tally, toss, toss_well,
   wild_aim,
 }
-import ./samples { random_aim }
+import ./samples { played, random_aim }
 
 with test_tabs
 
@@ -103,6 +105,17 @@ test "saves from before there was a backup open, and are backed up at once" {
   expect tally(tab) == ["3 of 9", "1"] and tab.is_visible("Round 2, bear won")
   tab.click("Night at the fair")
   expect night_bar(tab)[..3] == ["1", "2 of 5", "21"]
+}
+
+test "a tab backs up the night or the scores that it takes from one that has closed" {
+  tab = open_stall("/?night")
+  tab.store(:local, "fair/night", Diary.of(played(Night(1), "w?")).text())
+  wait(1s)
+  again = force_quit(tab, Map(), "/?night")
+  expect night_bar(again)[..3] == ["1", "2 of 5", "21"]
+  again.store(:local, "scores", `{"fewest":[[2,3]]}`)
+  wait(1s)
+  expect force_quit(again, Map(), "/").is_visible("Round 2, bear won")
 }
 
 test "a damaged backup or number harms no save, and the next force quit loses nothing" {

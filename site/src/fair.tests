@@ -34,6 +34,18 @@ test "a toss in the air is kept, through a reload and a visit to a round" {
   expect tally(tab)[1] == "1" and night_bar(tab).is_empty()
 }
 
+test "a toss that's left in the air lands in its night, and not in the round that's opened" {
+  tab = open_stall("/?night")
+  launch(tab, :red, Aim { direction: 19, arc: 71, strength: 44 })
+  tab.click("Round 1")
+  wait(3s)
+  expect hoops_down(tab) == 0 and tally(tab)[1] == "0"
+  tab.click("Night at the fair")
+  expect tab.count(css("#stall .lying .hoop-red")) == 1 and tally(tab)[0] == "4 of 9"
+  expect tab.is_visible("Toss yellow")
+  expect message(tab) == "Your night has been picked up again, with 21 tosses in the purse."
+}
+
 test "a card, a hint, the aims and the pick are all there after each reload" {
   set_time_limit(120s)
   tab = open_night()

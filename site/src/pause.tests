@@ -3,7 +3,8 @@ import test_tabs { BrowserTab, becomes_true, css, wait }
 import ./dealer { deal_stall }
 import ./hoops { Hoop }
 import ./player {
-  night_bar, open_night, open_stall, play_night, readings, shown_and_kept, tally, toss, win,
+  hoops_down, night_bar, open_night, open_stall, play_night, readings, shown_and_kept, tally, toss,
+  win,
 }
 
 with test_tabs
@@ -46,6 +47,26 @@ test "two quick Spaces on Next stall toss nothing, and one a second later does" 
   wait(1s)
   tab.press("space")
   expect night_bar(tab)[1..3] == ["2 of 5", "18"] and tab.is_visible("Red is in the air…")
+}
+
+test "the keys that pick and aim still work just after a card's button" {
+  tab = come_to("Next stall")
+  tab.click("Next stall")
+  for key in ["2", "left", "space"] { tab.press(key) }
+  expect night_bar(tab)[1..3] == ["2 of 5", "19"]
+  expect tab.is_visible("Toss yellow") and readings(tab) == ["0.5° left", "65°", "45%"]
+}
+
+test "closing the question with Escape is an answer, so a click just after it tosses nothing" {
+  tab = open_night()
+  play_night(tab, "r")
+  tab.click("Walk on")
+  tab.press("escape")
+  tab.click(css("#toss"))
+  expect night_bar(tab)[1..3] == ["1 of 5", "21"] and hoops_down(tab) == 1
+  wait(1s)
+  tab.click(css("#toss"))
+  expect night_bar(tab)[1..3] == ["1 of 5", "20"]
 }
 
 test "a double click opens what one click does, with no toss and the usual aim" {

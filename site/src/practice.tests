@@ -1,6 +1,7 @@
 // Practicing a stall of a night that's over.
 import random
 import test_tabs { BrowserTab, becomes_true, css, wait }
+import ./aim { Aim }
 import ./dealer { Deal, deal, deal_stall }
 import ./hoops { Hoop }
 import ./onlooker { attribute, lying_outline }
@@ -88,6 +89,16 @@ test "an address with no such stall opens the plain address's round, and says so
     == "There's no such stall. Your go has been picked up again, with 1 toss so far."
 }
 
+test "in an address, a stall outranks a night, and a night a round, which only turns the row" {
+  tab = after_night("wwwww")
+  tab.visit("/?round=12&night&stall=1-3")
+  expect title(tab) == "Practice: night 1, stall 3" and tab.address().ends_with("/?stall=1-3")
+  tab.visit("/?round=12&night")
+  expect tab.is_visible("Night 1 is over") and tab.address().ends_with("/?night")
+  expect tab.texts(css(".round")) == ["10", "11", "12", "13", "14", "15", "16", "17", "18"]
+  expect marked(tab) == ["Night at the fair"]
+}
+
 fn expect_refused(tab: BrowserTab, night: Int, stall: Int) {
   before = all_kept(tab)
   tab.visit("/?stall={night}-{stall}")
@@ -134,6 +145,18 @@ test "nothing that's done in practice is kept, and no round's go shows in it" {
   tab.click("Round 1")
   wait(15s)
   expect all_kept(tab) == before and picture(tab) == round and marked(tab) == ["1"]
+}
+
+test "starting a stall over keeps the aims, and opening it again doesn't" {
+  tab = after_night("wwwww")
+  answer(tab, stall_button(3))
+  toss(tab, :red, Aim { direction: 16, arc: 71, strength: 42 })
+  tab.click("Start over")
+  expect hoops_down(tab) == 0 and tally(tab)[1] == "0"
+  expect tab.is_visible("Toss red") and readings(tab) == ["8° right", "71°", "42%"]
+  tab.click("Night at the fair")
+  answer(tab, stall_button(3))
+  expect tab.is_visible("Toss red") and readings(tab) == usual_aim
 }
 
 test "a round's win that's waiting to be seen waits through practice, and is given afterward" {

@@ -104,3 +104,12 @@ test "wherever a swipe begins, if it scrolls then nothing changes that's shown o
     }
   }
 }
+
+test "another tab in the night gets a finger's aim only once it lifts" {
+  (phone, other) = (open_phone("/?night"), open_stall("/?night"))
+  box = phone.bounding_box("Arc")
+  phone.finger_down("Arc", box.width / 2.0, box.height / 2.0)
+  expect readings(phone)[1] == "53°" and readings(other)[1] == "65°"
+  phone.finger_up()
+  expect readings(phone)[1] == "53°" and readings(other)[1] == "53°"
+}
