@@ -1,5 +1,5 @@
 import test_tabs { css, open_blank_tab, open_tab }
-import ./player { open_stall, picture, readings, wait_for_landing }
+import ./player { open_page, picture, readings, wait_for_landing }
 
 with test_tabs
 
@@ -48,7 +48,7 @@ test "pressing the hoop in the hand tosses it, and doesn't change its aim" {
 test "a finger's aim is kept once it lifts, and a toss that's made meanwhile goes where it shows" {
   set_time_limit(120s)
   for address in ["/?round=1", "/?night"] {
-    tab = open_stall(address)
+    tab = open_page(address)
     tab.finger_down(css("#stall"), 387.4, 605.8)
     tab.finger_up()
     tab.reload()

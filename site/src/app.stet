@@ -13,15 +13,15 @@ import ./play
 import ./rounds { RoundPicker }
 import ./sound
 import ./stall { Stall }
-import ./kept
+import ./kept_goes
 
 // Whatever a handler does, a score is saved only by `record_win`, which needs a game that's won.
 // The backup only copies saves, and puts them back.
 claim never uses Storage.set except [
   play.record_win,
   sound.toggle_mute,
-  kept.save,
-  kept.forget,
+  kept_goes.save,
+  kept_goes.forget,
   Fair.open,
   Fair.catch_up,
   Fair.press,
@@ -30,11 +30,11 @@ claim never uses Storage.set except [
 ]
 
 // A go is saved only by `keep`, which does that only in a numbered round.
-claim never uses kept.save except [play.keep]
+claim never uses kept_goes.save except [play.keep]
 
 // Practicing a stall saves nothing. Like `keep`, each of these acts only from a round or the night,
 // or on the way into the night.
-claim never uses kept.forget except [play.forget_go]
+claim never uses kept_goes.forget except [play.forget_go]
 claim never uses Fair.press except [play.press_at_fair]
 claim never uses Fair.catch_up except [play.press_at_fair, play.catch_up, play.open_night]
 claim never uses Fair.open except [play.place_at, play.open_night]

@@ -3,13 +3,13 @@ import ./aim { Aim }
 import ./dealer { deal }
 import ./hoops { Hoop }
 import ./player {
-  message, open_stall, readings, set_aim, toss, toss_well, wait_for_landing, wild_aim,
+  message, open_page, readings, set_aim, toss, toss_well, wait_for_landing, wild_aim,
 }
 
 with test_tabs
 
 test "nine bottles wear the dots of their labels" {
-  tab = open_stall()
+  tab = open_page()
   expect tab.count(css("#stall .bottle")) == 9
   bottles = deal(1).puzzle.bottles
   for hoop in Hoop.all {
@@ -21,7 +21,7 @@ test "nine bottles wear the dots of their labels" {
 }
 
 test "each hoop keeps its own direction, arc and strength" {
-  tab = open_stall()
+  tab = open_page()
   set_aim(tab, :red, Aim { direction: -25, arc: 40, strength: 80 })
   expect readings(tab) == ["12.5° left", "40°", "80%"]
   tab.click("Blue hoop")
@@ -33,7 +33,7 @@ test "each hoop keeps its own direction, arc and strength" {
 }
 
 test "a good toss hands over the next hoop, and a bad one is offered again" {
-  tab = open_stall()
+  tab = open_page()
   toss_well(tab, :red)
   expect message(tab).ends_with("It's around just the right bottles.")
   expect tab.is_visible("Toss yellow") and tab.count(css(".rack .hoop-red .right")) == 1
@@ -43,7 +43,7 @@ test "a good toss hands over the next hoop, and a bad one is offered again" {
 }
 
 test "a hoop that's tossed again leaves the floor, and there's only ever one of it" {
-  tab = open_stall()
+  tab = open_page()
   toss(tab, :red, wild_aim)
   expect tab.count(css("#stall .lying")) == 1
   tab.click("Toss red again")
@@ -53,7 +53,7 @@ test "a hoop that's tossed again leaves the floor, and there's only ever one of 
 }
 
 test "the next hoop can be picked and aimed while one is in the air" {
-  tab = open_stall()
+  tab = open_page()
   set_aim(tab, :red, deal(1).aims[0])
   tab.click("Toss red")
   wait(300ms)
@@ -64,7 +64,7 @@ test "the next hoop can be picked and aimed while one is in the air" {
 }
 
 test "the keys do nothing behind the rules, and work again once they're closed" {
-  tab = open_stall()
+  tab = open_page()
   tab.click("How to play")
   expect tab.is_visible("Outside all three") and tab.is_visible("Higher arc")
   tab.press("3")
@@ -75,7 +75,7 @@ test "the keys do nothing behind the rules, and work again once they're closed" 
 }
 
 test "the page fits a phone, a tablet and a laptop, with the toss button in view" {
-  tab = open_stall("/?round=999")
+  tab = open_page("/?round=999")
   for (width, height) in [(320, 720), (390, 800), (768, 1024), (900, 700), (1280, 720)] {
     tab.resize(width, height)
     expect not tab.overflows_horizontally(css("html"))
@@ -85,7 +85,7 @@ test "the page fits a phone, a tablet and a laptop, with the toss button in view
 }
 
 test "the whole stall can be seen on a phone that's on its side" {
-  tab = open_stall()
+  tab = open_page()
   tab.resize(667, 375)
   expect tab.bounding_box(css("#stall")).height <= 375.0
 }
@@ -93,7 +93,7 @@ test "the whole stall can be seen on a phone that's on its side" {
 // A finger on the stall aims, so it needs somewhere else to scroll by.
 test "in any window, the stall fits with a finger's width to spare above or below it" {
   set_time_limit(120s)
-  tab = open_stall("/?round=999")
+  tab = open_page("/?round=999")
   for width in [320, 400, 480, 568, 667, 740, 860, 861, 932, 1280] {
     for height in [280, 320, 375, 430, 540, 720] {
       tab.resize(width, height)
@@ -106,5 +106,5 @@ test "in any window, the stall fits with a finger's width to spare above or belo
 
 test "random play breaks nothing" {
   set_time_limit(120s)
-  open_stall().run_random_steps(60)
+  open_page().run_random_steps(60)
 }

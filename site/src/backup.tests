@@ -6,8 +6,8 @@ import ./diary { Diary }
 import ./hoops { Hoop }
 import ./night { Night }
 import ./player {
-  answer, launch, night_bar, open_stall, picture, play_night, set_aim, tally, toss, toss_well,
-  wild_aim,
+  launch, night_bar, open_page, picture, play_night, press_and_wait, set_aim, tally, toss,
+  toss_well, wild_aim,
 }
 import ./samples { played, random_aim }
 
@@ -50,7 +50,7 @@ fn play_at_random(tab: BrowserTab, edit rng: Rng) {
   round: dealer.Round = if rng.below(2) == 0 { 1 } else { 2 }
   tab.click(if step < 3 { css(".round", text: "{round}") } else { "Night at the fair" })
   wait(1s)
-  if tab.is_visible("Next night") { return answer(tab, "Next night") }
+  if tab.is_visible("Next night") { return press_and_wait(tab, "Next night") }
   match step {
     _ if tab.is_disabled(css("#toss")) => {}
     0 => for each in Hoop.all {
@@ -65,7 +65,7 @@ fn play_at_random(tab: BrowserTab, edit rng: Rng) {
 
 test "whatever was played, and however far the texts go back, the page opens as if none were lost" {
   set_time_limit(300s)
-  var rng = random.new(1), tab = open_stall(), disks: List<Disk> = [texts_of(tab)]
+  var rng = random.new(1), tab = open_page(), disks: List<Disk> = [texts_of(tab)]
   for turn, address in ["/", "/?night", "/?round=2", "/?stall=1-2"].flat_map(each => [each, each]) {
     for _ in 0..3 {
       play_at_random(tab, edit rng)
@@ -81,7 +81,7 @@ test "whatever was played, and however far the texts go back, the page opens as 
 }
 
 test "a win that was waiting to be seen is given once, though the page first opens with less" {
-  tab = open_stall()
+  tab = open_page()
   for hoop in Hoop.all[..2] { toss_well(tab, hoop) }
   launch(tab, :blue, deal(1).aims[2])
   tab.click("Round 2")
@@ -94,7 +94,7 @@ test "a win that was waiting to be seen is given once, though the page first ope
 }
 
 test "saves from before there was a backup open, and are backed up at once" {
-  player = open_stall(browser: "earlier")
+  player = open_page(browser: "earlier")
   toss_well(player, :red)
   player.click("Night at the fair")
   play_night(player, "w?")
@@ -108,7 +108,7 @@ test "saves from before there was a backup open, and are backed up at once" {
 }
 
 test "a tab backs up the night or the scores that it takes from one that has closed" {
-  tab = open_stall("/?night")
+  tab = open_page("/?night")
   tab.store(:local, "fair/night", Diary.of(played(Night(1), "w?")).text())
   wait(1s)
   again = force_quit(tab, Map(), "/?night")
@@ -121,7 +121,7 @@ test "a tab backs up the night or the scores that it takes from one that has clo
 test "a damaged backup or number harms no save, and the next force quit loses nothing" {
   set_time_limit(120s)
   for damage in ["", "-1", "not json", "9223372036854775807"] {
-    tab = open_stall(browser: damage)
+    tab = open_page(browser: damage)
     tab.click("Hint (+1 toss)")
     tab.store_file("backup", damage.bytes)
     tab.store(:local, "backup/number", damage)
@@ -135,7 +135,7 @@ test "a damaged backup or number harms no save, and the next force quit loses no
 }
 
 test "putting the saves back touches nothing else that the site keeps" {
-  tab = open_stall()
+  tab = open_page()
   tab.store(:local, "another page's", "lost")
   tab.click("Hint (+1 toss)")
   var disk: Disk = Map()

@@ -6,7 +6,8 @@ import ./diary { Diary }
 import ./hoops { Hoop }
 import ./night { Night }
 import ./player {
-  answer, night_bar, open_night, play_night, set_aim, shown_and_kept, toss, wait_for_landing,
+  night_bar, open_night, play_night, press_and_wait, set_aim, shown_and_kept, toss,
+  wait_for_landing,
 }
 import ./samples { played }
 
@@ -60,7 +61,7 @@ fn come_to_closing_card(tab: BrowserTab, way: Way) {
       tab.press_in(button, "space")
     }
     :back_to_the_fair => {
-      answer(tab, "Practice stall 1, no prize")
+      press_and_wait(tab, "Practice stall 1, no prize")
       for hoop in Hoop.all { toss(tab, hoop, deal_stall(1, 1).aims[Int(hoop)]) }
       tab.press("space")
     }

@@ -3,7 +3,7 @@
 import test_tabs { BrowserTab, css }
 import ./dealer { deal }
 import ./hoops { Hoop }
-import ./player { open_stall, toss, toss_well, win }
+import ./player { open_page, toss, toss_well, win }
 
 with test_tabs
 
@@ -60,7 +60,7 @@ fn opacity(tab: BrowserTab, state: Str) -> F64 {
 }
 
 test "a satisfied region is much the brightest, and an empty one the dimmest" {
-  tab = open_stall()
+  tab = open_page()
   toss_well(tab, :red)
   toss_well(tab, :yellow)
   (satisfied, pending) = (opacity(tab, "satisfied"), opacity(tab, "pending"))
@@ -74,7 +74,7 @@ test "a satisfied region is much the brightest, and an empty one the dimmest" {
 }
 
 test "hoops, dots and regions are the colors that they're called" {
-  tab = open_stall()
+  tab = open_page()
   win(tab)
   for color in ["red", "yellow", "blue", "orange", "purple", "green", "white"] {
     expect color_name(style(tab, regions_sheet, ".region-{color}", "fill")) == color
@@ -89,7 +89,7 @@ test "hoops, dots and regions are the colors that they're called" {
 }
 
 test "a tick is on green and a cross is on red, and both show" {
-  tab = open_stall()
+  tab = open_page()
   toss(tab, :yellow, deal(1).aims[2])
   expect style(tab, bottles_sheet, ".mark circle", "fill") == "var(--mark)"
   for (state, color) in [("satisfied", "green"), ("wrong", "red")] {
@@ -101,7 +101,7 @@ test "a tick is on green and a cross is on red, and both show" {
 
 // Half of the line would lie outside the bottle, and cover a hoop that leans there.
 test "a bottle in the plan has no line around it" {
-  tab = open_stall()
+  tab = open_page()
   expect tab.count(css("#plan .rim")) == 9
   for (selector, _) in settings(bottles_sheet, "stroke") {
     expect tab.count(css("#plan .rim:is({selector})")) == 0

@@ -2,8 +2,8 @@
 import test_tabs { BrowserTab, css, role, wait }
 import ./dealer { deal }
 import ./player {
-  answer, closing_card, hoops_down, launch, message, night_bar, open_night, open_stall, picture,
-  play_night, purse, set_aim, stall_deal, tally, toss, toss_well, wild_aim,
+  closing_card, hoops_down, launch, message, night_bar, open_night, open_page, picture, play_night,
+  press_and_wait, purse, set_aim, stall_deal, tally, toss, toss_well, wild_aim,
 }
 import ./samples { played }
 
@@ -35,7 +35,7 @@ test "a toss in the air is kept, through a reload and a visit to a round" {
 }
 
 test "a toss that's left in the air lands in its night, and not in the round that's opened" {
-  tab = open_stall("/?night")
+  tab = open_page("/?night")
   launch(tab, :red, Aim { direction: 19, arc: 71, strength: 44 })
   tab.click("Round 1")
   wait(3s)
@@ -69,7 +69,7 @@ test "the best night has the most tickets, then the most tosses left, and then c
       "5 tickets, with {left} tosses left",
       "Your best is night 1: 5 tickets, with 19 tosses left.",
     ]
-    answer(tab, "Next night")
+    press_and_wait(tab, "Next night")
   }
 
   play_night(tab, "Rryb n Rryb n www")
@@ -91,7 +91,7 @@ test "a damaged night is dropped, and the next begins with the best unharmed" {
   set_time_limit(120s)
   tab = open_night()
   play_night(tab, "ryb n ryb n ryb n ryb n ryb")
-  answer(tab, "Next night")
+  press_and_wait(tab, "Next night")
   play_night(tab, "R")
   tab.store(:local, "fair/night", "not a night")
   tab.reload()
@@ -122,7 +122,7 @@ test "a night that's missing, out of turn or against the rules is dropped too" {
 test "damage to the count of nights, or to the best, doesn't harm the night" {
   tab = open_night()
   play_night(tab, "wwwww")
-  answer(tab, "Next night")
+  press_and_wait(tab, "Next night")
   play_night(tab, "?")
   for damage in ["", "-1", "9223372036854775807"] {
     for key in ["fair/begun", "fair/best"] { tab.store(:local, key, damage, is_heard: false) }
@@ -159,12 +159,12 @@ test "a browser that stops saving plays on, says so, and gives no toss back" {
 }
 
 test "a browser that never saves goes from night to night, and knows the best" {
-  tab = open_stall()
+  tab = open_page()
   tab.set_storage_full(true)
   tab.click("Night at the fair")
   expect tab.is_visible(warning)
   play_night(tab, "ryb n wwww")
-  answer(tab, "Next night")
+  press_and_wait(tab, "Next night")
   expect night_bar(tab) == ["2", "1 of 5", "22", "0", "5"] and tab.is_visible(warning)
 }
 
@@ -183,7 +183,7 @@ test "a night is kept again once there's room, and isn't lost for want of an aim
 }
 
 test "a night changes nothing of a round's, even a win that's waiting to be seen" {
-  tab = open_stall()
+  tab = open_page()
   for hoop in Hoop.all[..2] { toss_well(tab, hoop) }
   launch(tab, :blue, deal(1).aims[2])
   before = kept_under(tab, key => key != "backup/number")
@@ -195,7 +195,7 @@ test "a night changes nothing of a round's, even a win that's waiting to be seen
   expect tab.is_visible("3 tosses win the bear.") and tab.is_visible("Round 1, bear won")
 }
 
-test "practice changes nothing of a night's, and the stallholder doesn't follow into one" {
+test "a round changes nothing of a night's, and the stallholder doesn't follow into one" {
   tab = open_night()
   play_night(tab, "?R")
   (seen, before) = (picture(tab), kept_under(tab, key => key.starts_with("fair/")))
@@ -210,10 +210,10 @@ test "practice changes nothing of a night's, and the stallholder doesn't follow 
 }
 
 test "a visit to the plain address opens a round, and begins no night" {
-  tab = open_stall()
+  tab = open_page()
   expect tab.texts(css("[aria-current=true]")) == ["1"] and tab.stored_keys(:local) == ["muted"]
   tab.click("Night at the fair")
-  expect night_bar(open_stall()).is_empty()
+  expect night_bar(open_page()).is_empty()
 }
 
 // Which of the first four nights have ended, in a browser that holds these.

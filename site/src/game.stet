@@ -1,4 +1,4 @@
-// One go at a puzzle: where the player's hoops lie, and how many tosses that took.
+// How a puzzle stands: where the hoops lie, and how many tosses and hints that took.
 import ./floor { Spot, can_rest, is_within_walls, misses, offset, resting_spot, surrounds }
 import ./hoops { Arrangement, Hoop, Label }
 import ./puzzle { Bottle, Puzzle, Verdict, bottle_count }

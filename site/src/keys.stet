@@ -3,9 +3,9 @@ import widgets/shortcuts { Command }
 import ./hoops { Hoop }
 import ./play
 
-pub type Move = choose(Hoop) | turn(Int) | lift(Int) | push(Int) | toss
+pub type Shortcut = choose(Hoop) | turn(Int) | lift(Int) | push(Int) | toss
 
-pub const commands: List<Command<Move>> = [
+pub const commands: List<Command<Shortcut>> = [
   Command { id: :choose(:red), label: "Red hoop", keys: "1" },
   Command { id: :choose(:yellow), label: "Yellow hoop", keys: "2" },
   Command { id: :choose(:blue), label: "Blue hoop", keys: "3" },
@@ -22,8 +22,8 @@ var listener = shortcuts.Listener()
 
 pub fn press(event: KeyEvent) {
   if is_for_focused_control(event.key) { return }
-  move = @listener.press(event, commands) else return
-  match move {
+  shortcut = @listener.press(event, commands) else return
+  match shortcut {
     :choose(hoop) => play.choose(hoop)
     :turn(direction) => play.set_aim(play.aim.nudged(direction: direction))
     :lift(arc) => play.set_aim(play.aim.nudged(arc: arc))

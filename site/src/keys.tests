@@ -1,10 +1,10 @@
 import test_tabs { css }
-import ./player { message, open_stall, readings, wait_for_landing, win }
+import ./player { message, open_page, readings, wait_for_landing, win }
 
 with test_tabs
 
 test "the keys pick a hoop, aim it and toss it" {
-  tab = open_stall()
+  tab = open_page()
   for key in ["2", "left", "left", "left", "right", "up", "up", "down", "s", "s", "s", "w"] {
     tab.press(key)
   }
@@ -15,13 +15,13 @@ test "the keys pick a hoop, aim it and toss it" {
 }
 
 test "a setting stops at its limit" {
-  tab = open_stall()
+  tab = open_page()
   for _ in 0..15 { tab.press("w") }
   expect readings(tab)[1] == "75°"
 }
 
 test "Space held down tosses once" {
-  tab = open_stall()
+  tab = open_page()
   tab.key_down("space")
   wait_for_landing(tab)
   tab.key_repeat("space")
@@ -29,7 +29,7 @@ test "Space held down tosses once" {
 }
 
 test "a button keeps Space, and a slider keeps the arrows" {
-  tab = open_stall()
+  tab = open_page()
   tab.press_in("Blue hoop", "space")
   expect tab.is_visible("Toss blue") and message(tab).starts_with("Land each hoop")
   tab.press_in("Arc", "left")
@@ -37,14 +37,14 @@ test "a button keeps Space, and a slider keeps the arrows" {
 }
 
 test "Space tosses a hoop that was aimed with the keys, and doesn't buy another hint" {
-  tab = open_stall()
+  tab = open_page()
   tab.click("Hint (+1 toss)")
   for key in ["2", "left", "space"] { tab.press(key) }
   expect message(tab) == "Yellow is in the air…" and tab.count(css(".hint.hoop-yellow")) == 0
 }
 
 test "once a key has picked or aimed a hoop, Space tosses it, whichever button had the focus" {
-  tab = open_stall("/?round=10")
+  tab = open_page("/?round=10")
   named: List<Text> = [
     "Sound", "How to play", "Earlier rounds", "Later rounds", "Red hoop", "Yellow hoop",
     "Blue hoop", "Toss red", "Hint (+1 toss)", "Show me", "Start over", "Night at the fair",
@@ -63,7 +63,7 @@ test "once a key has picked or aimed a hoop, Space tosses it, whichever button h
 }
 
 test "a stray key after a win leaves the focus on the next round" {
-  tab = open_stall()
+  tab = open_page()
   win(tab)
   tab.press("left")
   expect tab.is_focused("Next round")

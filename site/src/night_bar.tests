@@ -1,8 +1,8 @@
 // A night as it's played on the page, in one tab.
 import test_tabs { BrowserTab, css, wait }
 import ./player {
-  answer, closing_card, open_stall, message, night_bar, on_offer, open_night, play_night, purse,
-  readings, set_aim, stall_deal, picture, tally, wait_for_landing, wild_aim,
+  closing_card, message, night_bar, on_offer, open_night, open_page, picture, play_night,
+  press_and_wait, purse, readings, set_aim, stall_deal, tally, wait_for_landing, wild_aim,
 }
 
 with test_tabs
@@ -23,7 +23,7 @@ test "three right tosses at each stall win five bears" {
     if index == 4 { break }
     expect tab.texts(css(".finish p")) == ["3 tosses win the bear.", "It's worth 5 tickets."]
     expect tab.is_focused("Next stall") and tab.is_disabled("Walk on")
-    answer(tab, "Next stall")
+    press_and_wait(tab, "Next stall")
   }
 
   expect closing_card(tab) == [
@@ -37,7 +37,7 @@ test "three right tosses at each stall win five bears" {
   ]
   expect tab.count(css(".closing .bear")) == 5 and tab.is_visible("That was the last stall.")
   expect tab.count(css("nav .won")) == 0 and tab.stored(:local, "scores") is none
-  answer(tab, "Next night")
+  press_and_wait(tab, "Next night")
   expect night_bar(tab) == ["2", "1 of 5", "22", "0", "25"] and bottles(tab) != first_bottles
 }
 
@@ -51,7 +51,7 @@ test "a night of hints, bad tosses and walking on is won with the last toss in t
   play_night(tab, "n RR")
   before = picture(tab)
   tab.click("Walk on")
-  answer(tab, "Keep playing")
+  press_and_wait(tab, "Keep playing")
   expect picture(tab) == before
   play_night(tab, "w")
   expect night_bar(tab)[1..4] == ["4 of 5", "9", "4"] and on_offer(tab).size == 3
@@ -127,7 +127,7 @@ test "a good toss hands over the next hoop, unless another was picked while it w
 }
 
 test "a night has a sky in place of the curtain, and the help explains it" {
-  tab = open_stall()
+  tab = open_page()
   expect tab.count(css(":is(.night, .sky)")) == 0
   tab.click("Night at the fair")
   expect tab.count(css(".night .sky")) == 1

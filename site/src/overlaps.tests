@@ -6,7 +6,7 @@ import ./dealer { Deal, Round, deal, deal_stall }
 import ./flight { fly }
 import ./floor { Spot, resting_spot }
 import ./onlooker { Picture, Place, dots }
-import ./player { answer, open_night, open_stall, play_night, toss }
+import ./player { open_night, open_page, play_night, press_and_wait, toss }
 import ./samples { random_aim }
 import ./vector { Vector }
 
@@ -25,7 +25,7 @@ fn put_away_chalk(tab: BrowserTab) {
 
 // The hoop stops at (-348, 403), with the bottle at (-352, 209) against its near side.
 test "a hoop that leans on the front of a bottle is drawn in front of it" {
-  tab = open_stall()
+  tab = open_page()
   tab.resize(2400, 1500)
   toss(tab, :red, Aim { direction: -68, arc: 50, strength: 30 })
   put_away_chalk(tab)
@@ -60,7 +60,7 @@ fn what_may_show(picture: Picture, tube: Vector, bottles: [Spot]) -> Text {
 test "a hoop shows wherever it leans on a bottle, unless it's behind one" {
   set_time_limit(300s)
   for round in [1, 8, 221, 999] {
-    (tab, dealt) = (open_stall("/?round={round}"), deal(round))
+    (tab, dealt) = (open_page("/?round={round}"), deal(round))
     tab.resize(2400, 1500)
     var rng = random.new(round)
     for _ in 0..3 {
@@ -82,7 +82,7 @@ test "a hoop shows wherever it leans on a bottle, unless it's behind one" {
 
 // The bottle at (-37, 877) wears a blue dot and no other.
 test "a bottle's only dot isn't hidden by the cap in front of it" {
-  tab = open_stall("/?round=221")
+  tab = open_page("/?round=221")
   put_away_chalk(tab)
   expect is_on_top(
     tab,
@@ -99,7 +99,7 @@ test "every label shows, whatever stands in front of it" {
   most_crowded: List<Round> = [26, 651, 895]
   drawn = List.filled_by(7, _ => Round.of(1 + rng.below(999)) else panic("it's a round"))
   for round in most_crowded + drawn {
-    tab = open_stall("/?round={round}")
+    tab = open_page("/?round={round}")
     put_away_chalk(tab)
     for bottle in deal(round).puzzle.bottles {
       (spot, its_own) = (bottle.spot, "#stall > {Picture.stall.placed_at(bottle.spot)}")
@@ -120,7 +120,7 @@ test "the words on the shelf are clear of a bottle at the very back" {
   set_time_limit(120s)
   tab = open_night()
   play_night(tab, "wwwww")
-  answer(tab, "Next night")
+  press_and_wait(tab, "Next night")
   spots = deal_stall(2, 1).puzzle.spots()
   expect spots.has(Spot { x: -233, y: 1030 })
   for spot in spots { expect tab.count(css(Picture.stall.bottle(spot))) == 1 }

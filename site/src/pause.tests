@@ -3,7 +3,7 @@ import test_tabs { BrowserTab, becomes_true, css, wait }
 import ./dealer { deal_stall }
 import ./hoops { Hoop }
 import ./player {
-  hoops_down, night_bar, open_night, open_stall, play_night, readings, shown_and_kept, tally, toss,
+  hoops_down, night_bar, open_night, open_page, play_night, readings, shown_and_kept, tally, toss,
   win,
 }
 
@@ -14,7 +14,7 @@ const usual_aim: List<Text> = ["straight", "65°", "45%"]
 // Plays up to where this button is on show.
 fn come_to(button: Str) -> BrowserTab {
   tab = if button is "Next round" | "My turn" {
-    open_stall(browser: button)
+    open_page(browser: button)
   } else {
     open_night(browser: button)
   }

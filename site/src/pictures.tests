@@ -9,7 +9,7 @@ import ./onlooker {
   Mark, Picture, Place, attribute, corners, dots, encloses, expect_ring, lying_outline, mark,
   number,
 }
-import ./player { answer, open_stall, tally, toss, toss_well, win }
+import ./player { open_page, press_and_wait, tally, toss, toss_well, win }
 import ./samples { random_aim }
 import ./vector { Vector }
 import ./words { label_words }
@@ -28,10 +28,10 @@ fn expect_bottles_of(tab: BrowserTab, round: Round) {
 }
 
 test "each bottle stands at its own spot and wears its own label, however the round was opened" {
-  tab = open_stall()
+  tab = open_page()
   expect_bottles_of(tab, 1)
   win(tab)
-  answer(tab, "Next round")
+  press_and_wait(tab, "Next round")
   expect_bottles_of(tab, 2)
   tab.click("Round 7")
   expect_bottles_of(tab, 7)
@@ -40,11 +40,11 @@ test "each bottle stands at its own spot and wears its own label, however the ro
   expect_bottles_of(tab, 10)
   tab.reload()
   expect_bottles_of(tab, 10)
-  expect_bottles_of(open_stall("/?round=999"), 999)
+  expect_bottles_of(open_page("/?round=999"), 999)
 }
 
 test "each bottle's title names its own dots" {
-  tab = open_stall()
+  tab = open_page()
   for bottle in deal(1).puzzle.bottles {
     expect tab.name_of(css(Picture.stall.bottle(bottle.spot)))
       == "Wants {label_words(bottle.label)}"
@@ -53,7 +53,7 @@ test "each bottle's title names its own dots" {
 
 // People who can't tell the colors apart go by these corners.
 test "red's dot is at the top of a label, yellow's at the left and blue's at the right" {
-  tab = open_stall()
+  tab = open_page()
   for picture in Picture.all {
     [red, yellow, blue] = Hoop.all.map(hoop => {
       bottle =
@@ -103,7 +103,7 @@ fn checked_marks(tab: BrowserTab, round: Round) -> List<Mark> {
 
 // The first round's bottles are listed in plan.tests.
 test "a bottle is ticked just when the hoops that are drawn around it match its dots" {
-  tab = open_stall()
+  tab = open_page()
   expect checked_marks(tab, 1)
     == [:tick, :tick, :unmarked, :unmarked, :unmarked, :unmarked, :unmarked, :unmarked, :unmarked]
   toss(tab, :yellow, deal(1).aims[2])
@@ -144,7 +144,7 @@ fn toss_and_look(tab: BrowserTab, round: Round, hoop: Hoop, aim: Aim) {
 }
 
 test "a hoop that leans on a bottle is drawn just clear of it" {
-  tab = open_stall()
+  tab = open_page()
   toss_and_look(tab, 1, :red, Aim {})
   expect least_gap(tab, :red, deal(1).puzzle.spots()) < 2.0
 }
@@ -153,7 +153,7 @@ test "wild tosses are drawn where they stop, and judged as they're drawn, in any
   set_time_limit(120s)
   for round in [3, 8, 10, 999] {
     var rng = random.new(round)
-    tab = open_stall("/?round={round}")
+    tab = open_page("/?round={round}")
     for hoop in [Hoop.blue, :red, :yellow, :blue] {
       toss_and_look(tab, round, hoop, random_aim(edit rng))
     }
@@ -161,7 +161,7 @@ test "wild tosses are drawn where they stop, and judged as they're drawn, in any
 }
 
 test "a hint is drawn where the stallholder's hoop lay, in both pictures" {
-  tab = open_stall()
+  tab = open_page()
   tab.click("Yellow hoop")
   tab.click("Hint (+1 toss)")
   for picture in Picture.all {
@@ -172,7 +172,7 @@ test "a hint is drawn where the stallholder's hoop lay, in both pictures" {
 
 // This measures what the browser has laid out, so it sees a size that a style sheet has changed.
 test "every bottle is 76 mm across, in both pictures" {
-  tab = open_stall()
+  tab = open_page()
   for (picture, width, body) in [(Picture.stall, 1360.0, "glass"), (Picture.plan, 1320.0, "rim")] {
     pixels_a_unit = tab.bounding_box(css("#{picture.name}")).width / width
     for spot in deal(1).puzzle.spots() {

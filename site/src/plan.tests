@@ -5,7 +5,7 @@
 import test_tabs { BrowserTab, css, wait }
 import ./dealer { deal }
 import ./hoops { Hoop }
-import ./player { message, open_stall, tally, toss, toss_well }
+import ./player { message, open_page, tally, toss, toss_well }
 
 with test_tabs
 
@@ -18,7 +18,7 @@ fn marks(tab: BrowserTab) -> (Int, Int) {
 }
 
 test "the tally and the ticks follow each toss" {
-  tab = open_stall()
+  tab = open_page()
   expect tally(tab) == ["2 of 9", "0"] and marks(tab) == (2, 0)
   toss_well(tab, :red)
   expect tally(tab) == ["3 of 9", "1"] and marks(tab) == (3, 0)
@@ -30,7 +30,7 @@ test "the tally and the ticks follow each toss" {
 }
 
 test "the yellow hoop in blue's place is described bottle by bottle" {
-  tab = open_stall()
+  tab = open_page()
   toss(tab, :yellow, deal(1).aims[2])
   expect message(tab).ends_with("It missed 3 bottles with its dot, and caught 2 without.")
   expect marks(tab) == (2, 5)
@@ -48,14 +48,14 @@ test "the yellow hoop in blue's place is described bottle by bottle" {
 }
 
 test "a second press while a hoop is in the air isn't a second toss" {
-  tab = open_stall()
+  tab = open_page()
   tab.double_click("Toss red")
   wait(10s)
   expect tally(tab)[1] == "1"
 }
 
 test "regions are lit when their bottles are satisfied, and striped when one is wrong" {
-  tab = open_stall()
+  tab = open_page()
   expect tab.count(css(".region")) == 0
   toss_well(tab, :red)
   expect tab.count(css("#plan .region")) == 1
@@ -88,7 +88,7 @@ fn paints_at(tab: BrowserTab, x: F64, y: F64) -> List<Str> {
 }
 
 test "each region is painted where its hoops overlap, in their mixed color" {
-  tab = open_stall()
+  tab = open_page()
   for hoop in Hoop.all { toss_well(tab, hoop) }
   expect paints_at(tab, 330.0, 560.0) == ["red"]
   expect paints_at(tab, -240.0, 730.0) == ["yellow"]
@@ -101,7 +101,7 @@ test "each region is painted where its hoops overlap, in their mixed color" {
 }
 
 test "hoops and bottles are drawn where they are" {
-  tab = open_stall()
+  tab = open_page()
   toss_well(tab, :red)
   outline = tab.attribute(css("#plan .lying .hoop-red .paint"), "d") else ""
   expect outline.starts_with("M 429.0 462.0 ")

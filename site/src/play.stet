@@ -11,7 +11,7 @@ import ./flight { Flight, Pose, fly }
 import ./game { Game }
 import ./go { Go }
 import ./hoops { Hoop }
-import ./kept
+import ./kept_goes
 import ./night { Night }
 import ./pause
 import ./prizes { Prize, Scores, prizes_between }
@@ -52,7 +52,7 @@ pub var dealt = @fair?.night.dealt else @practiced?.deal() else deal(@round)
 
 // The player's own go, in which a toss is over as soon as it's made. The vars below are what's on
 // show, which lags behind while a hoop is in the air, and may be the stallholder's.
-var go = if @is_round { kept.load(@round) } else { Go() }
+var go = if @is_round { kept_goes.load(@round) } else { Go() }
 
 pub var game = @fair?.night.game else @go.game(@dealt)
 pub var chosen = @fair?.night.chosen else @go.chosen
@@ -186,7 +186,7 @@ pub fn open_round(number: Round) {
   leave_for(:round)
   @round = number
   @dealt = deal(number)
-  @go = kept.load(number)
+  @go = kept_goes.load(number)
   set_out(@go.game(@dealt), @go.chosen)
 }
 
@@ -258,10 +258,10 @@ fn welcome() -> Text {
 // Only a change is saved, since another tab may have a later go. The controls still move behind the
 // result card, but that go is over.
 fn keep(take changed: Go) {
-  claim if kept.save called { old @place is :round }
+  claim if kept_goes.save called { old @place is :round }
 
   if @is_night { panic("a night never changes a round's go") }
-  if @is_round and changed != @go and not @is_won { kept.save(@round, changed) }
+  if @is_round and changed != @go and not @is_won { kept_goes.save(@round, changed) }
   @go = changed
 }
 
@@ -396,7 +396,7 @@ task end_won_go {
 fn forget_go() {
   proved require @place is :round
 
-  kept.forget(@round, @go)
+  kept_goes.forget(@round, @go)
 }
 
 pub fn hint() {

@@ -1,11 +1,13 @@
 import test_tabs { becomes_true, css, wait }
 import ./aim { Aim }
-import ./player { answer, message, open_stall, readings, tally, toss, toss_well, wild_aim, win }
+import ./player {
+  message, open_page, press_and_wait, readings, tally, toss, toss_well, wild_aim, win,
+}
 
 with test_tabs
 
 test "a hint marks the chosen hoop's place, and costs one toss however often it's asked for" {
-  tab = open_stall()
+  tab = open_page()
   tab.click("Blue hoop")
   tab.click("Hint (+1 toss)")
   expect tally(tab)[1] == "1" and tab.is_disabled("Hint (+1 toss)")
@@ -22,7 +24,7 @@ test "a hint marks the chosen hoop's place, and costs one toss however often it'
 }
 
 test "a hoop that's already right has no hint to sell" {
-  tab = open_stall()
+  tab = open_page()
   toss_well(tab, :red)
   tab.click("Red hoop")
   tab.press_in("Hint (+1 toss)", "enter")
@@ -34,20 +36,20 @@ test "a hoop that's already right has no hint to sell" {
 }
 
 test "the stallholder wins the round, but not a prize, and gives the player's aim back" {
-  tab = open_stall()
+  tab = open_page()
   toss(tab, :red, wild_aim)
   tab.click("Show me")
   expect readings(tab) == ["12° right", "68°", "59%"]
   expect becomes_true(20s, () => tab.is_visible("Like that!"))
   expect tally(tab) == ["9 of 9", "3"] and tab.count(css("nav .won")) == 0
-  answer(tab, "My turn")
+  press_and_wait(tab, "My turn")
   expect readings(tab) == ["40° right", "72°", "15%"]
   win(tab)
   expect tab.count(css("nav .won")) == 1
 }
 
 test "the player can't join in while the stallholder is tossing" {
-  tab = open_stall()
+  tab = open_page()
   tab.click("Toss red")
   wait(300ms)
   tab.click("Show me")
@@ -60,7 +62,7 @@ test "the player can't join in while the stallholder is tossing" {
 }
 
 test "leaving the round stops the stallholder" {
-  tab = open_stall()
+  tab = open_page()
   tab.click("Show me")
   wait(1s)
   tab.click("Round 3")
@@ -69,7 +71,7 @@ test "leaving the round stops the stallholder" {
 }
 
 fn report_of_red(round: Int, direction: Int, arc: Int, strength: Int) -> Text {
-  tab = open_stall("/?round={round}")
+  tab = open_page("/?round={round}")
   toss(tab, :red, Aim { direction, arc, strength })
   message(tab)
 }

@@ -13,7 +13,7 @@ pub const sliders: List<Text> = ["Direction", "Arc", "Strength"]
 
 // A toss is worked out before it's shown, so a low frame rate only saves time. Sound is off,
 // since it would move every test from the simulated browser to Chromium.
-pub fn open_stall(address: Str = "/", browser: Str = "tab") -> BrowserTab {
+pub fn open_page(address: Str = "/", browser: Str = "tab") -> BrowserTab {
   tab = open_tab(address, browser: browser)
   tab.set_frame_rate(10)
   tab.store(:local, "muted", "true")
@@ -32,7 +32,7 @@ pub fn set_aim(tab: BrowserTab, hoop: Hoop, aim: Aim) {
 }
 
 // Presses a button on a card or a question, and waits until another press would count.
-pub fn answer(tab: BrowserTab, button: Str) {
+pub fn press_and_wait(tab: BrowserTab, button: Str) {
   tab.click(button)
   wait(500ms)
 }
@@ -76,7 +76,7 @@ pub fn win(tab: BrowserTab, round: Round = 1) {
 }
 
 pub fn open_night(browser: Str = "tab") -> BrowserTab {
-  tab = open_stall(browser: browser)
+  tab = open_page(browser: browser)
   tab.click("Night at the fair")
   tab
 }
@@ -100,9 +100,9 @@ pub fn play_night(tab: BrowserTab, script: Str) {
       '?' => tab.click("Hint (+1 toss)")
       'w' => {
         tab.click("Walk on")
-        answer(tab, "Give it up")
+        press_and_wait(tab, "Give it up")
       }
-      'n' => answer(tab, "Next stall")
+      'n' => press_and_wait(tab, "Next stall")
       else => {
         (hoop, aim) = scripted_toss(stall_deal(tab), letter)
         toss(tab, hoop, aim)

@@ -6,8 +6,8 @@ import ./dealer { Deal, deal, deal_stall }
 import ./hoops { Hoop }
 import ./onlooker { attribute, lying_outline }
 import ./player {
-  answer, closing_card, hoops_down, launch, message, night_bar, open_night, open_stall, picture,
-  play_night, readings, on_offer, tally, toss, toss_well, wild_aim,
+  closing_card, hoops_down, launch, message, night_bar, on_offer, open_night, open_page, picture,
+  play_night, press_and_wait, readings, tally, toss, toss_well, wild_aim,
 }
 import ./samples { random_aim, scripted_toss }
 
@@ -53,7 +53,7 @@ fn all_kept(tab: BrowserTab) -> List<(Text, Text?)> {
 test "a stall's address opens it fresh each time, and leaves the next night as it was" {
   set_time_limit(120s)
   tab = after_night(short_night)
-  answer(tab, "Next night")
+  press_and_wait(tab, "Next night")
   play_night(tab, "R")
   night = picture(tab)
   tab.visit("/?stall=1-5")
@@ -109,7 +109,7 @@ fn expect_refused(tab: BrowserTab, night: Int, stall: Int) {
 
 test "no address shows a stall of a night that's under way or to come, or begins a night" {
   set_time_limit(120s)
-  tab = open_stall()
+  tab = open_page()
   expect_refused(tab, 1, 1)
   tab.click("Night at the fair")
   play_night(tab, "ww")
@@ -125,7 +125,7 @@ test "a second tab can't look ahead in a night that the browser wouldn't save" {
   tab = open_night()
   tab.set_storage_full(true)
   play_night(tab, "w")
-  expect_refused(open_stall(), 1, 2)
+  expect_refused(open_page(), 1, 2)
   expect night_bar(tab)[..2] == ["1", "2 of 5"]
 }
 
@@ -149,13 +149,13 @@ test "nothing that's done in practice is kept, and no round's go shows in it" {
 
 test "starting a stall over keeps the aims, and opening it again doesn't" {
   tab = after_night("wwwww")
-  answer(tab, stall_button(3))
+  press_and_wait(tab, stall_button(3))
   toss(tab, :red, Aim { direction: 16, arc: 71, strength: 42 })
   tab.click("Start over")
   expect hoops_down(tab) == 0 and tally(tab)[1] == "0"
   expect tab.is_visible("Toss red") and readings(tab) == ["8° right", "71°", "42%"]
   tab.click("Night at the fair")
-  answer(tab, stall_button(3))
+  press_and_wait(tab, stall_button(3))
   expect tab.is_visible("Toss red") and readings(tab) == usual_aim
 }
 
@@ -176,14 +176,14 @@ test "a round's win that's waiting to be seen waits through practice, and is giv
 test "practice goes on while another tab plays the night, and then goes back to where that is" {
   set_time_limit(120s)
   other = after_night("wwwww")
-  tab = open_stall("/?stall=1-1")
+  tab = open_page("/?stall=1-1")
   toss_at(tab, deal_stall(1, 1), "r")
   launch(tab, :yellow, deal_stall(1, 1).aims[1])
-  answer(other, "Next night")
+  press_and_wait(other, "Next night")
   play_night(other, "R")
   expect becomes_true(10s, () => hoops_down(tab) == 2)
   toss_at(tab, deal_stall(1, 1), "b")
-  answer(tab, "Back to the fair")
+  press_and_wait(tab, "Back to the fair")
   expect night_bar(tab)[..3] == ["2", "1 of 5", "21"] and picture(tab) == picture(other)
 }
 
@@ -194,7 +194,7 @@ test "a stall that was given up can be watched and won, and the closing card sta
   play_night(tab, "www")
   (card, before) = (closing_card(tab), all_kept(tab))
   expect tab.is_visible("Press a stall to practice it.")
-  answer(tab, "Practice stall 3, no prize")
+  press_and_wait(tab, "Practice stall 3, no prize")
   expect title(tab) == "Practice: night 1, stall 3" and tab.address().ends_with("?stall=1-3")
   expect floor_of(tab) == given_up and tab.texts(css(".forecast"))[0].starts_with("Fresh breeze")
   expect hoops_down(tab) == 0 and tally(tab)[1] == "0" and on_offer(tab).size == 3
@@ -204,11 +204,11 @@ test "a stall that was given up can be watched and won, and the closing card sta
   tab.click("Show me")
   expect becomes_true(20s, () => tab.is_visible("Like that!"))
   expect tally(tab) == ["9 of 9", "3"]
-  answer(tab, "My turn")
+  press_and_wait(tab, "My turn")
   toss_at(tab, deal_stall(1, 3), "ryb")
   expect tab.texts(css(".finish :is(p, button)")) == ["3 tosses win the bear.", "Back to the fair"]
   expect tab.is_focused("Back to the fair")
-  answer(tab, "Back to the fair")
+  press_and_wait(tab, "Back to the fair")
   expect closing_card(tab) == card and tab.address().ends_with("?night")
   expect card[..6]
     == ["bear", "no prize", "no prize", "no prize", "no prize", "5 tickets, with 19 tosses left"]
@@ -217,11 +217,11 @@ test "a stall that was given up can be watched and won, and the closing card sta
 
 test "a stall that wasn't reached can be won, which changes no round and no best night" {
   set_time_limit(180s)
-  tab = open_stall()
+  tab = open_page()
   toss(tab, :red, wild_aim)
   tab.click("Night at the fair")
   play_night(tab, "R".repeat(20))
-  answer(tab, "Practice stall 4, not reached")
+  press_and_wait(tab, "Practice stall 4, not reached")
   expect readings(tab) == usual_aim and tally(tab)[1] == "0"
   toss_at(tab, deal_stall(1, 4), "ryb")
   expect tab.is_visible("3 tosses win the bear.")
@@ -235,7 +235,7 @@ test "each stall has the floor that its night gave it, and a toss lands where it
   set_time_limit(180s)
   var rng = random.new(1)
   tab = after_night("wwwww")
-  answer(tab, "Next night")
+  press_and_wait(tab, "Next night")
   aims = List.filled_by(5, _ => random_aim(edit rng))
   floors = aims.map(aim => {
     toss(tab, :yellow, aim)
@@ -245,7 +245,7 @@ test "each stall has the floor that its night gave it, and a toss lands where it
   })
 
   for index, aim in aims {
-    answer(tab, stall_button(index + 1))
+    press_and_wait(tab, stall_button(index + 1))
     expect title(tab) == "Practice: night 2, stall {index + 1}"
     expect tab.is_visible("Toss red") and readings(tab) == usual_aim
     if index % 2 == 1 { tab.reload() }
@@ -257,12 +257,12 @@ test "each stall has the floor that its night gave it, and a toss lands where it
 }
 
 test "a night that couldn't be saved can be practiced from its card, and is there afterward" {
-  tab = open_stall()
+  tab = open_page()
   tab.set_storage_full(true)
   tab.click("Night at the fair")
   play_night(tab, "?wwwww")
   card = closing_card(tab)
-  answer(tab, stall_button(2))
+  press_and_wait(tab, stall_button(2))
   expect title(tab) == "Practice: night 1, stall 2"
   tab.click("Night at the fair")
   expect closing_card(tab) == card and card[5] == "0 tickets, with 21 tosses left"
@@ -300,7 +300,7 @@ test "on a phone the closing card fits, and each stall opens by a tap, or by Tab
 
 test "practice fits the window as a round does, with the longest name that a stall can have" {
   set_time_limit(120s)
-  tab = open_stall()
+  tab = open_page()
   tab.store(:local, "fair/begun", "9999999999")
   tab.visit("/?stall=9999999998-5")
   expect title(tab) == "Practice: night 9999999998, stall 5"
@@ -315,7 +315,7 @@ test "practice fits the window as a round does, with the longest name that a sta
 test "random play in practice breaks nothing" {
   set_time_limit(120s)
   tab = after_night("wwwww")
-  answer(tab, stall_button(3))
+  press_and_wait(tab, stall_button(3))
   tab.run_random_steps(40)
 }
 
@@ -324,7 +324,7 @@ test "a double click on the way back to the fair doesn't go on to the next night
   set_time_limit(120s)
   tab = after_night("wwwww")
   tab.resize(390, 800)
-  answer(tab, stall_button(1))
+  press_and_wait(tab, stall_button(1))
   toss_at(tab, deal_stall(1, 1), "ryb")
   wait(1s)
   back = tab.bounding_box("Back to the fair")
@@ -332,12 +332,12 @@ test "a double click on the way back to the fair doesn't go on to the next night
   expect night_bar(tab)[0] == "1"
   wait(1s)
   expect tab.bounding_box("Next night").overlaps(back)
-  answer(tab, "Next night")
+  press_and_wait(tab, "Next night")
   expect night_bar(tab)[0] == "2"
 }
 
 test "the help says how to practice a stall" {
-  tab = open_stall()
+  tab = open_page()
   tab.click("How to play")
   expect tab.has_text(css("dialog"), "press any stall on its closing card to practice it")
 }

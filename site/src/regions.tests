@@ -1,7 +1,7 @@
 import test_tabs { BrowserTab, css }
 import ./dealer { Round, deal }
 import ./onlooker { Mark, Picture, Place, attribute, corners, encloses, lying_outline, mark }
-import ./player { open_stall, toss }
+import ./player { open_page, toss }
 
 with test_tabs
 
@@ -52,7 +52,7 @@ fn expect_shading_to_match_marks(tab: BrowserTab, round: Round, picture: Picture
 
 test "in both pictures, the floor under each bottle is shaded for its hoops and its mark" {
   set_time_limit(120s)
-  tab = open_stall("/?round=7")
+  tab = open_page("/?round=7")
   aims = deal(7).aims
   for (hoop, aim) in [
     (Hoop.red, aims[0]),

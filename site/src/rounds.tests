@@ -1,25 +1,27 @@
 import test_tabs { BrowserTab, css, wait }
-import ./player { answer, message, open_stall, readings, state_of_play, tally, toss, wild_aim, win }
+import ./player {
+  message, open_page, press_and_wait, readings, state_of_play, tally, toss, wild_aim, win,
+}
 
 with test_tabs
 
 fn current_round(tab: BrowserTab) -> List<Text> { tab.texts(css("[aria-current=true]")) }
 
 test "a round that's won takes no more tosses, and leads to the next" {
-  tab = open_stall()
+  tab = open_page()
   expect not tab.is_visible("All nine!")
   win(tab)
   expect tab.is_visible("All nine!") and tab.is_focused("Next round")
   tab.press_in("Arc", "space")
   expect tally(tab) == ["9 of 9", "3"]
-  answer(tab, "Next round")
+  press_and_wait(tab, "Next round")
   expect current_round(tab) == ["2"] and tab.address().ends_with("?round=2")
   expect tally(tab)[1] == "0" and tab.count(css(".lying")) == 0
   expect readings(tab) == ["straight", "65°", "45%"]
 }
 
 test "an address opens its round, whose breeze is told and can be beaten" {
-  tab = open_stall("/?round=8")
+  tab = open_page("/?round=8")
   is_rightward = dealer.deal(8).breeze > 0
   (toward, against) = if is_rightward { ("right", "left") } else { ("left", "right") }
   expect tab.texts(css(".forecast")) == ["Strong breeze to the {toward}"]
@@ -31,33 +33,33 @@ test "an address opens its round, whose breeze is told and can be beaten" {
 
 test "an address with no such round opens the first" {
   for asked in ["0", "1000", "-3", "nine", ""] {
-    expect current_round(open_stall("/?round={asked}")) == ["1"]
+    expect current_round(open_page("/?round={asked}")) == ["1"]
   }
 }
 
 test "the row of rounds turns nine at a time, up to the last" {
-  tab = open_stall()
+  tab = open_page()
   expect tab.is_disabled("Earlier rounds")
   tab.click("Later rounds")
   expect tab.texts(css(".round")) == ["10", "11", "12", "13", "14", "15", "16", "17", "18"]
   tab.click("Earlier rounds")
   expect tab.texts(css(".round"))[0] == "1" and current_round(tab) == ["1"]
 
-  last = open_stall("/?round=999")
+  last = open_page("/?round=999")
   win(last, round: 999)
   expect last.is_disabled("Later rounds") and not last.is_visible("Next round")
 }
 
 test "the row turns by itself to a round that's opened" {
-  tab = open_stall("/?round=9")
+  tab = open_page("/?round=9")
   for _ in 0..3 { tab.click("Later rounds") }
   win(tab, round: 9)
-  answer(tab, "Next round")
+  press_and_wait(tab, "Next round")
   expect tab.texts(css(".round"))[0] == "10" and current_round(tab) == ["10"]
 }
 
 test "a hoop in the air doesn't land in the next round, or after starting over" {
-  tab = open_stall()
+  tab = open_page()
   for escape in ["Round 2", "Start over"] {
     tab.click("Toss red")
     wait(500ms)
@@ -68,7 +70,7 @@ test "a hoop in the air doesn't land in the next round, or after starting over" 
 }
 
 test "choosing the round that's open doesn't clear it, and starting over keeps the aims" {
-  tab = open_stall()
+  tab = open_page()
   toss(tab, :red, wild_aim)
   tab.click("Round 1")
   expect tally(tab)[1] == "1"
@@ -77,7 +79,7 @@ test "choosing the round that's open doesn't clear it, and starting over keeps t
 }
 
 test "a look at the later rounds doesn't end the go" {
-  tab = open_stall()
+  tab = open_page()
   toss(tab, :red, wild_aim)
   tab.click("Later rounds")
   tab.click("Earlier rounds")
@@ -85,7 +87,7 @@ test "a look at the later rounds doesn't end the go" {
 }
 
 test "only a button that offers a new go ends the one that's under way" {
-  tab = open_stall("/?round=14")
+  tab = open_page("/?round=14")
   tab.click("Hint (+1 toss)")
   toss(tab, :red, wild_aim)
   before = state_of_play(tab)

@@ -3,7 +3,7 @@ import random
 import test_tabs { BrowserTab, css, open_blank_tab }
 import ./aim { Aim }
 import ./player {
-  hoops_down, open_stall, readings, set_aim, shown_and_kept, sliders, tally, toss, toss_well,
+  hoops_down, open_page, readings, set_aim, shown_and_kept, sliders, tally, toss, toss_well,
   wild_aim,
 }
 
@@ -38,7 +38,7 @@ test "scrolling an old tab doesn't replace a later go" {
   set_time_limit(120s)
   old_tab = open_phone("/?round=1")
   toss_well(old_tab, :red)
-  later = open_stall("/?round=1")
+  later = open_page("/?round=1")
   later.click("Hint (+1 toss)")
   toss_well(later, :yellow)
   toss(later, :blue, wild_aim)
@@ -106,7 +106,7 @@ test "wherever a swipe begins, if it scrolls then nothing changes that's shown o
 }
 
 test "another tab in the night gets a finger's aim only once it lifts" {
-  (phone, other) = (open_phone("/?night"), open_stall("/?night"))
+  (phone, other) = (open_phone("/?night"), open_page("/?night"))
   box = phone.bounding_box("Arc")
   phone.finger_down("Arc", box.width / 2.0, box.height / 2.0)
   expect readings(phone)[1] == "53°" and readings(other)[1] == "65°"

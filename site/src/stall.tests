@@ -3,13 +3,13 @@ import test_tabs { css, wait }
 import ./aim { Aim }
 import ./dealer { deal }
 import ./onlooker { Picture, Place, attribute, corners, expect_ring, number }
-import ./player { open_stall, set_aim, toss_well }
+import ./player { open_page, set_aim, toss_well }
 
 with test_tabs
 
 // At 976 mm back, the scale is 3400 / 4376, and at 209 it's 3400 / 3609.
 test "the furthest bottle is drawn first and smallest, and the nearest last" {
-  tab = open_stall()
+  tab = open_page()
   expect attribute(tab, "#stall .bottle:not(.bottle ~ .bottle)", "transform")
     == "translate(-258.0 362.2) scale(0.777)"
   expect attribute(tab, "#stall .bottle:not(:has(~ .bottle))", "transform")
@@ -18,14 +18,14 @@ test "the furthest bottle is drawn first and smallest, and the nearest last" {
 
 // A strength of 30 comes down 460 mm back, where the scale is 3400 / 3860.
 test "the dashed ring is drawn at the aim's target, in both pictures" {
-  tab = open_stall()
+  tab = open_page()
   tab.type("Strength", "30")
   expect attribute(tab, "#stall .chalk-ring", "d").starts_with("M 211.4 663.4 ")
   expect attribute(tab, "#plan .chalk-ring", "d").starts_with("M 240.0 660.0 ")
 }
 
 test "a hoop starts in front of every bottle, and comes down among them" {
-  tab = open_stall()
+  tab = open_page()
   slices = css("#stall > .tube:has([d^='M'])")
   expect tab.count(slices) == 1 and tab.count(css(".tube:has([d^='M']) ~ .bottle")) == 0
 
@@ -40,7 +40,7 @@ test "a hoop starts in front of every bottle, and comes down among them" {
 
 // For its first 300 ms this hoop is in front of every bottle, and so is drawn in one piece.
 test "a hoop in the air and its shadow follow its flight, and it keeps its color" {
-  tab = open_stall("/?round=8")
+  tab = open_page("/?round=8")
   (dealt, thrown) = (deal(8), Aim { direction: -40, arc: 72, strength: 50 })
   path = flight.fly(thrown, dealt.breeze, dealt.puzzle.spots())
   set_aim(tab, :yellow, thrown)
@@ -59,7 +59,7 @@ test "a hoop in the air and its shadow follow its flight, and it keeps its color
 }
 
 test "the dotted arc follows the toss that's being aimed" {
-  tab = open_stall()
+  tab = open_page()
   aimed = Aim { direction: 50, arc: 40, strength: 70 }
   set_aim(tab, :red, aimed)
   for step in [1, 13, 25] {
@@ -71,7 +71,7 @@ test "the dotted arc follows the toss that's being aimed" {
 }
 
 test "the floor is shaded in the player's view too" {
-  tab = open_stall()
+  tab = open_page()
   toss_well(tab, :red)
   toss_well(tab, :yellow)
   expect tab.count(css("#stall .region")) == 3

@@ -6,8 +6,8 @@ import ./diary { Diary }
 import ./hoops { Hoop }
 import ./night { Night }
 import ./player {
-  answer, hoops_down, launch, message, night_bar, open_night, picture, play_night, purse, readings,
-  set_aim, stall_deal, wait_for_landing, wild_aim,
+  hoops_down, launch, message, night_bar, open_night, picture, play_night, press_and_wait, purse,
+  readings, set_aim, stall_deal, wait_for_landing, wild_aim,
 }
 import ./samples { played }
 
@@ -138,7 +138,7 @@ test "three tabs that press at random, with hoops in the air, pay once for each 
     tab = tabs[rng.below(3)]
     step = rng.below(10)
     if tab.is_visible("Next night") {
-      answer(tab, "Next night")
+      press_and_wait(tab, "Next night")
       expect night_bar(tab)[0] != number
       number = night_bar(tab)[0]
       spent = 0

@@ -4,7 +4,7 @@ import ./aim { Aim }
 import ./hoops { Hoop }
 import ./onlooker { attribute }
 import ./player {
-  hoops_down, launch, message, on_offer, open_stall, readings, set_aim, state_of_play, tally, toss,
+  hoops_down, launch, message, on_offer, open_page, readings, set_aim, state_of_play, tally, toss,
   wait_for_landing, wild_aim, win,
 }
 import ./samples { random_aim }
@@ -43,7 +43,7 @@ fn launch_winning_toss(tab: BrowserTab) {
 }
 
 test "a reload during the stallholder's turn keeps the player's aims, and nothing else" {
-  tab = open_stall()
+  tab = open_page()
   toss(tab, :red, Aim { direction: 60, arc: 68, strength: 93 })
   tab.click("Show me")
   expect becomes_true(10s, () => message(tab) == "Yellow is in the air…")
@@ -54,7 +54,7 @@ test "a reload during the stallholder's turn keeps the player's aims, and nothin
 }
 
 test "a reload keeps the hoops, the count, the hints, the aims and the pick" {
-  tab = open_stall()
+  tab = open_page()
   toss(tab, :red, red_aim)
   tab.click("Hint (+1 toss)")
   set_aim(tab, :yellow, yellow_aim)
@@ -71,7 +71,7 @@ test "a reload keeps the hoops, the count, the hints, the aims and the pick" {
 }
 
 test "each round keeps its own go, and starting over ends just that one" {
-  tab = open_stall()
+  tab = open_page()
   toss(tab, :red, red_aim)
   toss(tab, :yellow, yellow_aim)
   tab.click("Round 2")
@@ -86,7 +86,7 @@ test "each round keeps its own go, and starting over ends just that one" {
 }
 
 test "a winning toss that's left in the air wins on coming back, and only that once" {
-  tab = open_stall()
+  tab = open_page()
   launch_winning_toss(tab)
   tab.reload()
   expect hoops_down(tab) == 3 and tab.is_visible("3 tosses win the bear.")
@@ -97,7 +97,7 @@ test "a winning toss that's left in the air wins on coming back, and only that o
 }
 
 test "a damaged go is dropped, and harms no other round or score" {
-  tab = open_stall()
+  tab = open_page()
   win(tab)
   for round in ["Round 3", "Round 2"] {
     tab.click(round)
@@ -114,7 +114,7 @@ test "a damaged go is dropped, and harms no other round or score" {
 }
 
 test "a win that's waiting is paid when its round is opened, even from another win's card" {
-  tab = open_stall()
+  tab = open_page()
   launch_winning_toss(tab)
   tab.click("Round 2")
   win(tab, round: 2)
@@ -128,7 +128,7 @@ test "a win that's waiting is paid when its round is opened, even from another w
 }
 
 test "a win that's picked up in a hidden tab waits until its card can be seen" {
-  tab = open_stall()
+  tab = open_page()
   launch_winning_toss(tab)
   tab.hide()
   for _ in 0..2 { tab.reload() }
@@ -139,7 +139,7 @@ test "a win that's picked up in a hidden tab waits until its card can be seen" {
 }
 
 test "moving the controls behind the result card doesn't bring the go back" {
-  tab = open_stall()
+  tab = open_page()
   win(tab)
   set_aim(tab, :red, wild_aim)
   tab.reload()
@@ -147,7 +147,7 @@ test "moving the controls behind the result card doesn't bring the go back" {
 }
 
 test "tabs that toss at the same moment in different rounds each keep their go" {
-  tabs = [1, 2, 3].map(round => open_stall("/?round={round}"))
+  tabs = [1, 2, 3].map(round => open_page("/?round={round}"))
   for tab in tabs { tab.click("Toss red") }
   for tab in tabs { wait_for_landing(tab) }
   for tab in tabs {
@@ -157,10 +157,10 @@ test "tabs that toss at the same moment in different rounds each keep their go" 
   }
 }
 
-fn go_on_next_visit() -> List<Text> { whole_go(open_stall("/?round=1")) }
+fn go_on_next_visit() -> List<Text> { whole_go(open_page("/?round=1")) }
 
 test "of two tabs in one round, the go that was changed last is kept whole" {
-  (first, second) = (open_stall(), open_stall())
+  (first, second) = (open_page(), open_page())
   toss(first, :red, red_aim)
   second.click("Hint (+1 toss)")
   toss(second, :blue, wild_aim)
@@ -172,7 +172,7 @@ test "of two tabs in one round, the go that was changed last is kept whole" {
 test "a tab that only watches doesn't write over another tab's later go" {
   set_time_limit(120s)
   for watched in ["a toss", "a win", "the stallholder"] {
-    (watcher, player) = (open_stall(browser: watched), open_stall(browser: watched))
+    (watcher, player) = (open_page(browser: watched), open_page(browser: watched))
     match watched {
       "a toss" => launch(watcher, :red, red_aim)
       "a win" => launch_winning_toss(watcher)
@@ -189,7 +189,7 @@ test "a tab that only watches doesn't write over another tab's later go" {
 }
 
 test "a browser that stops saving plays on, says nothing, and hands back no stale go" {
-  tab = open_stall()
+  tab = open_page()
   toss(tab, :red, red_aim)
   tab.set_storage_full(true)
   toss(tab, :yellow, wild_aim)
@@ -205,7 +205,7 @@ test "a browser that stops saving plays on, says nothing, and hands back no stal
 test "a player who leaves after every step has the same go as one who never leaves" {
   set_time_limit(300s)
   var rng = random.new(1)
-  (stayer, leaver) = (open_stall(), open_stall(browser: "phone"))
+  (stayer, leaver) = (open_page(), open_page(browser: "phone"))
   for _ in 0..30 {
     (step, hoop, next) = (rng.below(10), Hoop.all[rng.below(3)], Hoop.all[rng.below(3)])
     aim = if step < 4 { [red_aim, yellow_aim, blue_aim][Int(hoop)] } else { random_aim(edit rng) }
