@@ -3,7 +3,7 @@ import ./aim { Aim }
 import ./dealer { deal }
 import ./hoops { Hoop }
 import ./player {
-  message, open_page, readings, set_aim, toss, toss_well, wait_for_landing, wild_aim,
+  message, open_page, readings, set_aim, tall_windows, toss, toss_well, wait_for_landing, wild_aim,
 }
 
 with test_tabs
@@ -76,7 +76,7 @@ test "the keys do nothing behind the rules, and work again once they're closed" 
 
 test "the page fits a phone, a tablet and a laptop, with the toss button in view" {
   tab = open_page("/?round=999")
-  for (width, height) in [(320, 720), (390, 800), (768, 1024), (900, 700), (1280, 720)] {
+  for (width, height) in tall_windows {
     tab.resize(width, height)
     expect not tab.overflows_horizontally(css("html"))
     button = tab.bounding_box(css("#toss"))

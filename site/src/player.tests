@@ -11,6 +11,13 @@ pub const wild_aim = Aim { direction: 80, arc: 72, strength: 15 }
 
 pub const sliders: List<Text> = ["Direction", "Arc", "Strength"]
 
+// Phones, a tablet and laptops, by width and height. The whole list adds phones on their sides.
+pub const tall_windows: List<(Int, Int)> = [
+  (320, 720), (390, 800), (768, 1024), (900, 700), (1280, 720),
+]
+
+pub const windows = tall_windows + [(667, 375), (932, 430)]
+
 // A toss is worked out before it's shown, so a low frame rate only saves time. Sound is off,
 // since it would move every test from the simulated browser to Chromium.
 pub fn open_page(address: Str = "/", browser: Str = "tab") -> BrowserTab {

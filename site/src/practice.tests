@@ -7,7 +7,7 @@ import ./hoops { Hoop }
 import ./onlooker { attribute, lying_outline }
 import ./player {
   closing_card, hoops_down, launch, message, night_bar, on_offer, open_night, open_page, picture,
-  play_night, press_and_wait, readings, tally, toss, toss_well, wild_aim,
+  play_night, press_and_wait, readings, tall_windows, tally, toss, toss_well, wild_aim,
 }
 import ./samples { random_aim, scripted_toss }
 
@@ -304,7 +304,7 @@ test "practice fits the window as a round does, with the longest name that a sta
   tab.store(:local, "fair/begun", "9999999999")
   tab.visit("/?stall=9999999998-5")
   expect title(tab) == "Practice: night 9999999998, stall 5"
-  for (width, height) in [(320, 720), (390, 800), (768, 1024), (900, 700), (1280, 720)] {
+  for (width, height) in tall_windows {
     tab.resize(width, height)
     expect not tab.overflows_horizontally(css("html"))
     button = tab.bounding_box(css("#toss"))
