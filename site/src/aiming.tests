@@ -1,5 +1,5 @@
 import test_tabs { css, open_blank_tab, open_tab }
-import ./player { open_page, picture, readings, wait_for_landing }
+import ./player { open_page, picture, readings, usual_aim, wait_for_landing }
 
 with test_tabs
 
@@ -7,7 +7,7 @@ with test_tabs
 test "a drag on either picture aims at the floor under the pointer" {
   tab = open_tab("/")
   tab.point_at(css("#stall"), -200.0, 700.0)
-  expect readings(tab) == ["straight", "65°", "45%"]
+  expect readings(tab) == usual_aim
   tab.pointer_down()
   tab.point_at(css("#stall"), 387.4, 605.8)
   tab.pointer_up()
@@ -27,7 +27,7 @@ test "a touch that's canceled leaves the aim as it was" {
   tab.finger_down(css("#stall"), -300.0, 800.0)
   expect readings(tab)[0].ends_with("left")
   tab.cancel_touch()
-  expect readings(tab) == ["straight", "65°", "45%"]
+  expect readings(tab) == usual_aim
 }
 
 test "a drag doesn't carry over to another hoop" {
@@ -36,13 +36,13 @@ test "a drag doesn't carry over to another hoop" {
   tab.pointer_down()
   tab.press("3")
   tab.point_at(css("#stall"), -250.0, 700.0)
-  expect tab.is_visible("Toss blue") and readings(tab) == ["straight", "65°", "45%"]
+  expect tab.is_visible("Toss blue") and readings(tab) == usual_aim
 }
 
 test "pressing the hoop in the hand tosses it, and doesn't change its aim" {
   tab = open_tab("/")
   tab.click(css(".grip"))
-  expect tab.is_visible("Red is in the air…") and readings(tab) == ["straight", "65°", "45%"]
+  expect tab.is_visible("Red is in the air…") and readings(tab) == usual_aim
 }
 
 test "a finger's aim is kept once it lifts, and a toss that's made meanwhile goes where it shows" {

@@ -3,7 +3,8 @@ import ./aim { Aim }
 import ./dealer { deal }
 import ./hoops { Hoop }
 import ./player {
-  message, open_page, readings, set_aim, tall_windows, toss, toss_well, wait_for_landing, wild_aim,
+  message, open_page, readings, set_aim, tall_windows, toss, toss_well, usual_aim, wait_for_landing,
+  wild_aim,
 }
 
 with test_tabs
@@ -25,7 +26,7 @@ test "each hoop keeps its own direction, arc and strength" {
   set_aim(tab, :red, Aim { direction: -25, arc: 40, strength: 80 })
   expect readings(tab) == ["12.5° left", "40°", "80%"]
   tab.click("Blue hoop")
-  expect readings(tab) == ["straight", "65°", "45%"]
+  expect readings(tab) == usual_aim
   tab.type("Direction", "20")
   expect readings(tab)[0] == "10° right"
   tab.click("Red hoop")

@@ -2,11 +2,10 @@
 import random { Rng }
 import test_tabs { BrowserTab, css, open_blank_tab, wait }
 import ./dealer { deal }
-import ./diary { Diary }
 import ./hoops { Hoop }
 import ./night { Night }
 import ./player {
-  launch, night_bar, open_page, picture, play_night, press_and_wait, set_aim, tally, toss,
+  launch, night_bar, open_page, picture, play_night, press_and_wait, set_aim, slip_in, tally, toss,
   toss_well, wild_aim,
 }
 import ./samples { played, random_aim }
@@ -109,7 +108,7 @@ test "saves from before there was a backup open, and are backed up at once" {
 
 test "a tab backs up the night or the scores that it takes from one that has closed" {
   tab = open_page("/?night")
-  tab.store(:local, "fair/night", Diary.of(played(Night(1), "w?")).text())
+  slip_in(tab, played(Night(1), "w?"), is_heard: true)
   wait(1s)
   again = force_quit(tab, Map(), "/?night")
   expect night_bar(again)[..3] == ["1", "2 of 5", "21"]

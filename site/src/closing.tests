@@ -2,11 +2,10 @@
 import test_tabs { BrowserTab, css, wait }
 import ./aim { Aim }
 import ./dealer { deal_stall }
-import ./diary { Diary }
 import ./hoops { Hoop }
 import ./night { Night }
 import ./player {
-  night_bar, open_night, play_night, press_and_wait, set_aim, shown_and_kept, toss,
+  night_bar, open_night, play_night, press_and_wait, set_aim, shown_and_kept, slip_in, toss,
   wait_for_landing,
 }
 import ./samples { played }
@@ -65,16 +64,13 @@ fn come_to_closing_card(tab: BrowserTab, way: Way) {
       for hoop in Hoop.all { toss(tab, hoop, deal_stall(1, 1).aims[Int(hoop)]) }
       tab.press("space")
     }
-    :another_tab | :another_tab_over_a_card => keep_from_afar(tab, played(Night(1), "ryb n wwww"))
+    :another_tab | :another_tab_over_a_card =>
+      slip_in(tab, played(Night(1), "ryb n wwww"), is_heard: true)
     :a_later_night => {
       tab.focus("Next night")
-      keep_from_afar(tab, played(Night(2), "wwwww"))
+      slip_in(tab, played(Night(2), "wwwww"), is_heard: true)
     }
   }
-}
-
-fn keep_from_afar(tab: BrowserTab, night: Night) {
-  tab.store(:local, "fair/night", Diary.of(night).text())
 }
 
 test "however the closing card comes, Space and Enter press nothing until Tab has moved to it" {

@@ -2,8 +2,8 @@
 import test_tabs { BrowserTab, css, role, wait }
 import ./dealer { deal }
 import ./player {
-  closing_card, hoops_down, launch, message, night_bar, open_night, open_page, picture, play_night,
-  press_and_wait, purse, set_aim, stall_deal, tally, toss, toss_well, wild_aim,
+  closing_card, hoops_down, launch, marked, message, night_bar, open_night, open_page, picture,
+  play_night, press_and_wait, purse, set_aim, stall_deal, tally, toss, toss_well, wild_aim,
 }
 import ./samples { played }
 
@@ -28,7 +28,7 @@ test "a toss in the air is kept, through a reload and a visit to a round" {
   toss(tab, :red, wild_aim)
   tab.click("Night at the fair")
   expect picture(tab) == before and purse(tab) == "20"
-  expect tab.texts(css("[aria-current=true]")) == ["Night at the fair"]
+  expect marked(tab) == ["Night at the fair"]
   tab.click("Round 1")
   tab.reload()
   expect tally(tab)[1] == "1" and night_bar(tab).is_empty()
@@ -211,7 +211,7 @@ test "a round changes nothing of a night's, and the stallholder doesn't follow i
 
 test "a visit to the plain address opens a round, and begins no night" {
   tab = open_page()
-  expect tab.texts(css("[aria-current=true]")) == ["1"] and tab.stored_keys(:local) == ["muted"]
+  expect marked(tab) == ["1"] and tab.stored_keys(:local) == ["muted"]
   tab.click("Night at the fair")
   expect night_bar(open_page()).is_empty()
 }
@@ -230,6 +230,7 @@ test "a night has ended once it's over or dropped, and not while it's under way 
   expect ended(third_night(""), "3") == [1, 2]
   expect ended(third_night("wwww ry"), "3") == [1, 2]
   expect ended(third_night("wwww ryb"), "3") == [1, 2, 3]
+  expect ended(third_night("wwwww"), "2") == [1, 2, 3]
   expect ended(third_night("R".repeat(20)), "3") == [1, 2, 3]
   expect ended("not a night", "3") == [1, 2, 3]
   expect ended(third_night("w"), "damaged") == [1, 2]

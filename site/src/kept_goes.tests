@@ -5,7 +5,7 @@ import ./hoops { Hoop }
 import ./onlooker { attribute }
 import ./player {
   hoops_down, launch, message, on_offer, open_page, readings, set_aim, state_of_play, tally, toss,
-  wait_for_landing, wild_aim, win,
+  usual_aim, wait_for_landing, wild_aim, win,
 }
 import ./samples { random_aim }
 
@@ -143,7 +143,7 @@ test "moving the controls behind the result card doesn't bring the go back" {
   win(tab)
   set_aim(tab, :red, wild_aim)
   tab.reload()
-  expect is_fresh(tab) and readings(tab) == ["straight", "65°", "45%"]
+  expect is_fresh(tab) and readings(tab) == usual_aim
 }
 
 test "tabs that toss at the same moment in different rounds each keep their go" {

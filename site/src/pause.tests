@@ -4,12 +4,10 @@ import ./dealer { deal_stall }
 import ./hoops { Hoop }
 import ./player {
   hoops_down, night_bar, open_night, open_page, play_night, readings, shown_and_kept, tally, toss,
-  win,
+  usual_aim, win,
 }
 
 with test_tabs
-
-const usual_aim: List<Text> = ["straight", "65°", "45%"]
 
 // Plays up to where this button is on show.
 fn come_to(button: Str) -> BrowserTab {

@@ -4,7 +4,6 @@
 // (-126, 485).
 import test_tabs { BrowserTab, css, wait }
 import ./dealer { deal }
-import ./hoops { Hoop }
 import ./player { message, open_page, tally, toss, toss_well }
 
 with test_tabs
@@ -68,36 +67,6 @@ test "regions are lit when their bottles are satisfied, and striped when one is 
   expect tab.count(css("#plan .region-purple.is-wrong")) == 1
   expect tab.count(css("#plan .region-blue.is-empty")) == 1
   expect tab.count(css("#plan .stripes")) == 3
-}
-
-// Whether a clip lets paint through at a place. Its path is a circle, which may be cut out of a
-// rectangle, and the circle's first point is its rightmost.
-fn lets_through(tab: BrowserTab, clipped: Str, x: F64, y: F64) -> Bool {
-  id = (tab.attribute(css(clipped), "clip-path") else "").replace("url(", "").replace(")", "")
-  outline = tab.attribute(css("{id} path"), "d") else panic("there's no such clip")
-  numbers = (outline.cut_last('M').1 else "").words().list().filter_map(word => word.to_float())
-  is_in_circle = (numbers[0] - 240.0 - x).hypot(1120.0 - numbers[1] - y) < 240.0
-  is_in_circle != (tab.attribute(css("{id} path"), "clip-rule") == "evenodd")
-}
-
-fn paints_at(tab: BrowserTab, x: F64, y: F64) -> List<Str> {
-  colors: List<Str> = ["red", "yellow", "blue", "orange", "purple", "green", "white"]
-  colors.filter(color => ["", "> g", "> g > g"].all(between => {
-    lets_through(tab, "#plan g:has({between} > .region-{color})", x, y)
-  }))
-}
-
-test "each region is painted where its hoops overlap, in their mixed color" {
-  tab = open_page()
-  for hoop in Hoop.all { toss_well(tab, hoop) }
-  expect paints_at(tab, 330.0, 560.0) == ["red"]
-  expect paints_at(tab, -240.0, 730.0) == ["yellow"]
-  expect paints_at(tab, -280.0, 420.0) == ["blue"]
-  expect paints_at(tab, 67.0, 751.0) == ["orange"]
-  expect paints_at(tab, 80.0, 490.0) == ["purple"]
-  expect paints_at(tab, -210.0, 640.0) == ["green"]
-  expect paints_at(tab, 20.0, 600.0) == ["white"]
-  expect paints_at(tab, 450.0, 200.0).is_empty()
 }
 
 test "hoops and bottles are drawn where they are" {

@@ -2,12 +2,17 @@
 import test_tabs { BrowserTab, becomes_true, css, open_tab, wait }
 import ./aim { Aim }
 import ./dealer { Deal, NightNumber, Round, StallNumber, deal, deal_stall }
+import ./diary { Diary }
 import ./hoops { Hoop }
+import ./night { Night }
 import ./onlooker { attribute }
 import ./samples { scripted_toss }
 
 // This falls in the near right corner, clear of every bottle in the first round.
 pub const wild_aim = Aim { direction: 80, arc: 72, strength: 15 }
+
+// What the sliders read until a hoop has been aimed.
+pub const usual_aim: List<Text> = ["straight", "65°", "45%"]
 
 pub const sliders: List<Text> = ["Direction", "Arc", "Strength"]
 
@@ -65,6 +70,9 @@ pub fn toss_well(tab: BrowserTab, hoop: Hoop, round: Round = 1) {
   toss(tab, hoop, deal(round).aims[Int(hoop)])
 }
 
+// The round that's marked as open, or "Night at the fair".
+pub fn marked(tab: BrowserTab) -> List<Text> { tab.texts(css("[aria-current=true]")) }
+
 pub fn hoops_down(tab: BrowserTab) -> Int { tab.count(css("#stall .lying")) }
 
 pub fn tally(tab: BrowserTab) -> List<Text> { tab.texts(css(".tally dd")) }
@@ -116,6 +124,12 @@ pub fn play_night(tab: BrowserTab, script: Str) {
       }
     }
   }
+}
+
+// Keeps a night as if another tab had played it. A tab that's asleep wouldn't hear of that.
+pub fn slip_in(tab: BrowserTab, night: Night, is_heard: Bool) {
+  tab.store(:local, "fair/night", Diary.of(night).text(), is_heard: is_heard)
+  tab.store(:local, "fair/begun", "{night.number}", is_heard: is_heard)
 }
 
 pub fn closing_card(tab: BrowserTab) -> List<Text> {

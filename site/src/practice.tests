@@ -6,15 +6,15 @@ import ./dealer { Deal, deal, deal_stall }
 import ./hoops { Hoop }
 import ./onlooker { attribute, lying_outline }
 import ./player {
-  closing_card, hoops_down, launch, message, night_bar, on_offer, open_night, open_page, picture,
-  play_night, press_and_wait, readings, tall_windows, tally, toss, toss_well, wild_aim,
+  closing_card, hoops_down, launch, marked, message, night_bar, on_offer, open_night, open_page,
+  picture, play_night, press_and_wait, readings, tall_windows, tally, toss, toss_well, usual_aim,
+  wild_aim,
 }
 import ./samples { random_aim, scripted_toss }
 
 with test_tabs
 
 const short_night = "ryb n wwww"
-const usual_aim: List<Text> = ["straight", "65°", "45%"]
 
 fn after_night(script: Str) -> BrowserTab {
   tab = open_night()
@@ -31,8 +31,6 @@ fn toss_at(tab: BrowserTab, dealt: Deal, script: Str) {
 }
 
 fn title(tab: BrowserTab) -> Text { tab.texts(css("h1")).join("") }
-
-fn marked(tab: BrowserTab) -> List<Text> { tab.texts(css("[aria-current=true]")) }
 
 fn stall_button(stall: Int) -> Text { css(".closing li:nth-child({stall}) button") }
 

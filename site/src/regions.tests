@@ -1,7 +1,7 @@
 import test_tabs { BrowserTab, css }
 import ./dealer { Round, deal }
 import ./onlooker { Mark, Picture, Place, attribute, corners, encloses, lying_outline, mark }
-import ./player { open_page, toss }
+import ./player { open_page, toss, win }
 
 with test_tabs
 
@@ -63,4 +63,22 @@ test "in both pictures, the floor under each bottle is shaded for its hoops and 
     toss(tab, hoop, aim)
     for picture in Picture.all { expect_shading_to_match_marks(tab, 7, picture) }
   }
+}
+
+fn colors_at(tab: BrowserTab, across: F64, back: F64) -> List<Str> {
+  colors[1..].filter(color => is_painted(tab, :plan, color, Picture.plan.place(across, back)))
+}
+
+// The first round's hoops are listed in plan.tests.
+test "each region is painted where its hoops overlap, in their mixed color" {
+  tab = open_page()
+  win(tab)
+  expect colors_at(tab, 330.0, 560.0) == ["red"]
+  expect colors_at(tab, -240.0, 730.0) == ["yellow"]
+  expect colors_at(tab, -280.0, 420.0) == ["blue"]
+  expect colors_at(tab, 67.0, 751.0) == ["orange"]
+  expect colors_at(tab, 80.0, 490.0) == ["purple"]
+  expect colors_at(tab, -210.0, 640.0) == ["green"]
+  expect colors_at(tab, 20.0, 600.0) == ["white"]
+  expect colors_at(tab, 450.0, 200.0).is_empty()
 }

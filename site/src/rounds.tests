@@ -1,11 +1,10 @@
-import test_tabs { BrowserTab, css, wait }
+import test_tabs { css, wait }
 import ./player {
-  message, open_page, press_and_wait, readings, state_of_play, tally, toss, wild_aim, win,
+  marked, message, open_page, press_and_wait, readings, state_of_play, tally, toss, usual_aim,
+  wild_aim, win,
 }
 
 with test_tabs
-
-fn current_round(tab: BrowserTab) -> List<Text> { tab.texts(css("[aria-current=true]")) }
 
 test "a round that's won takes no more tosses, and leads to the next" {
   tab = open_page()
@@ -15,9 +14,9 @@ test "a round that's won takes no more tosses, and leads to the next" {
   tab.press_in("Arc", "space")
   expect tally(tab) == ["9 of 9", "3"]
   press_and_wait(tab, "Next round")
-  expect current_round(tab) == ["2"] and tab.address().ends_with("?round=2")
+  expect marked(tab) == ["2"] and tab.address().ends_with("?round=2")
   expect tally(tab)[1] == "0" and tab.count(css(".lying")) == 0
-  expect readings(tab) == ["straight", "65°", "45%"]
+  expect readings(tab) == usual_aim
 }
 
 test "an address opens its round, whose breeze is told and can be beaten" {
@@ -33,7 +32,7 @@ test "an address opens its round, whose breeze is told and can be beaten" {
 
 test "an address with no such round opens the first" {
   for asked in ["0", "1000", "-3", "nine", ""] {
-    expect current_round(open_page("/?round={asked}")) == ["1"]
+    expect marked(open_page("/?round={asked}")) == ["1"]
   }
 }
 
@@ -43,7 +42,7 @@ test "the row of rounds turns nine at a time, up to the last" {
   tab.click("Later rounds")
   expect tab.texts(css(".round")) == ["10", "11", "12", "13", "14", "15", "16", "17", "18"]
   tab.click("Earlier rounds")
-  expect tab.texts(css(".round"))[0] == "1" and current_round(tab) == ["1"]
+  expect tab.texts(css(".round"))[0] == "1" and marked(tab) == ["1"]
 
   last = open_page("/?round=999")
   win(last, round: 999)
@@ -55,7 +54,7 @@ test "the row turns by itself to a round that's opened" {
   for _ in 0..3 { tab.click("Later rounds") }
   win(tab, round: 9)
   press_and_wait(tab, "Next round")
-  expect tab.texts(css(".round"))[0] == "10" and current_round(tab) == ["10"]
+  expect tab.texts(css(".round"))[0] == "10" and marked(tab) == ["10"]
 }
 
 test "a hoop in the air doesn't land in the next round, or after starting over" {
@@ -83,7 +82,7 @@ test "a look at the later rounds doesn't end the go" {
   toss(tab, :red, wild_aim)
   tab.click("Later rounds")
   tab.click("Earlier rounds")
-  expect tally(tab)[1] == "1" and current_round(tab) == ["1"]
+  expect tally(tab)[1] == "1" and marked(tab) == ["1"]
 }
 
 test "only a button that offers a new go ends the one that's under way" {

@@ -1,7 +1,9 @@
 // Each round's best score, and the prize that stands for it in the row of rounds.
 import test_tabs { css, wait }
 import ./dealer { deal }
-import ./player { message, open_page, set_aim, toss, toss_well, wait_for_landing, wild_aim, win }
+import ./player {
+  marked, message, open_page, set_aim, toss, toss_well, wait_for_landing, wild_aim, win,
+}
 
 with test_tabs
 
@@ -13,7 +15,7 @@ test "three tosses win the bear, which is still there on the next visit" {
 
   later = open_page()
   expect later.is_visible("Round 1, bear won") and later.count(css("nav .bear")) == 1
-  expect later.texts(css("[aria-current=true]")) == ["2"]
+  expect marked(later) == ["2"]
 }
 
 test "a better go improves the prize, and a worse one doesn't take it away" {

@@ -7,19 +7,13 @@ import ./hoops { Hoop }
 import ./night { Night }
 import ./player {
   hoops_down, launch, message, night_bar, open_night, picture, play_night, press_and_wait, purse,
-  readings, set_aim, stall_deal, wait_for_landing, wild_aim,
+  readings, set_aim, slip_in, stall_deal, wait_for_landing, wild_aim,
 }
 import ./samples { played }
 
 with test_tabs
 
 fn kept_night(tab: BrowserTab) -> Text { tab.stored(:local, "fair/night") else "nothing" }
-
-// As if another tab had played it while this one was asleep.
-fn slip_in(tab: BrowserTab, night: Night) {
-  tab.store(:local, "fair/night", Diary.of(night).text(), is_heard: false)
-  tab.store(:local, "fair/begun", "{night.number}", is_heard: false)
-}
 
 test "a second tab follows the first, and either can toss" {
   (first, second) = (open_night(), open_night())
@@ -52,7 +46,7 @@ test "a press on an out-of-date picture spends nothing and writes nothing, and c
     play_night(tab, script)
     if button == "Give it up" { tab.click("Walk on") }
     ahead = played(Night(if script == "wwwww" { 2 } else { 1 }), "ryb n R")
-    slip_in(tab, ahead)
+    slip_in(tab, ahead, is_heard: false)
     if button == "Arc" { tab.type("Arc", "40") } else { tab.click(button) }
     wait(10s)
     expect kept_night(tab) == Diary.of(ahead).text()
@@ -67,7 +61,7 @@ test "a press on an out-of-date picture spends nothing and writes nothing, and c
 test "a tab catches up when it's woken, and when it comes back from a round" {
   tab = open_night()
   tab.hide()
-  slip_in(tab, played(Night(1), "w"))
+  slip_in(tab, played(Night(1), "w"), is_heard: false)
   tab.show()
   expect night_bar(tab)[1] == "2 of 5"
   tab.click("Round 1")
@@ -107,7 +101,7 @@ test "a save that crosses with this tab's toss doesn't give the toss back" {
   var aimed = Night(1)
   aimed.aims[2] = wild_aim
   launch(tab, :red, wild_aim)
-  tab.store(:local, "fair/night", Diary.of(aimed).text())
+  slip_in(tab, aimed, is_heard: true)
   wait_for_landing(tab)
   expect purse(tab) == "21" and purse(open_night()) == "21"
 }
@@ -115,7 +109,7 @@ test "a save that crosses with this tab's toss doesn't give the toss back" {
 test "of two moves that cross, a tab settles on the one that was kept" {
   tab = open_night()
   launch(tab, :red, wild_aim)
-  tab.store(:local, "fair/night", Diary.of(played(Night(1), "?")).text())
+  slip_in(tab, played(Night(1), "?"), is_heard: true)
   wait(10s)
   expect purse(tab) == "21" and hoops_down(tab) == 0 and tab.count(css("#plan .hint")) == 1
 }

@@ -2,8 +2,8 @@
 import test_tabs { BrowserTab, css, wait }
 import ./player {
   closing_card, message, night_bar, on_offer, open_night, open_page, picture, play_night,
-  press_and_wait, purse, readings, set_aim, stall_deal, tall_windows, tally, wait_for_landing,
-  wild_aim, windows,
+  press_and_wait, purse, readings, set_aim, stall_deal, tall_windows, tally, usual_aim,
+  wait_for_landing, wild_aim, windows,
 }
 
 with test_tabs
@@ -19,7 +19,7 @@ test "three right tosses at each stall win five bears" {
   for index, breeze in ["No", "Light", "Fresh", "Strong", "Strong"] {
     expect night_bar(tab)[1..4] == ["{index + 1} of 5", "{22 - 3 * index}", "{5 * index}"]
     expect tab.texts(css(".forecast"))[0].starts_with("{breeze} breeze")
-    expect tab.is_visible("Toss red") and readings(tab) == ["straight", "65°", "45%"]
+    expect tab.is_visible("Toss red") and readings(tab) == usual_aim
     play_night(tab, "ryb")
     if index == 4 { break }
     expect tab.texts(css(".finish p")) == ["3 tosses win the bear.", "It's worth 5 tickets."]
