@@ -1,5 +1,6 @@
 import test_tabs { css, open_blank_tab, open_tab }
-import ./player { open_page, picture, readings, usual_aim, wait_for_landing }
+import ./player { open_page, readings, usual_aim, wait_for_landing }
+import ./snapshots { on_show }
 
 with test_tabs
 
@@ -58,8 +59,8 @@ test "a finger's aim is kept once it lifts, and a toss that's made meanwhile goe
     tab.press("space")
     wait_for_landing(tab)
     tab.finger_up()
-    landed = picture(tab)
+    landed = on_show(tab)
     tab.reload()
-    expect picture(tab) == landed and readings(tab) == ["30° left", "65°", "60%"]
+    expect on_show(tab) == landed and readings(tab) == ["30° left", "65°", "60%"]
   }
 }

@@ -5,20 +5,15 @@ import ./dealer { deal }
 import ./hoops { Hoop }
 import ./night { Night }
 import ./player {
-  launch, night_bar, open_page, picture, play_night, press_and_wait, set_aim, slip_in, tally, toss,
+  launch, night_bar, open_page, play_night, press_and_wait, set_aim, slip_in, tally, toss,
   toss_well, wild_aim,
 }
 import ./samples { played, random_aim }
+import ./snapshots { Stored, on_show, stored }
 
 with test_tabs
 
-type Disk = Map<Text, Text?>
-
-fn texts_of(tab: BrowserTab) -> Disk {
-  Map.of(tab.stored_keys(:local), key => (key, tab.stored(:local, key)))
-}
-
-fn start_with(disk: Disk, address: Str, browser: Str = "tab") -> BrowserTab {
+fn start_with(disk: Stored, address: Str, browser: Str = "tab") -> BrowserTab {
   tab = open_blank_tab(browser: browser)
   for key in tab.stored_keys(:local) { tab.store(:local, key, none) }
   for key, text in disk { tab.store(:local, key, text) }
@@ -28,17 +23,17 @@ fn start_with(disk: Disk, address: Str, browser: Str = "tab") -> BrowserTab {
   tab
 }
 
-fn force_quit(tab: BrowserTab, disk: Disk, address: Str) -> BrowserTab {
+fn force_quit(tab: BrowserTab, disk: Stored, address: Str) -> BrowserTab {
   tab.close()
   start_with(disk, address)
 }
 
 // Goes round the first two rounds and the night.
 fn tour(tab: BrowserTab) -> List<Text> {
-  var seen = picture(tab) + [tab.address()]
+  var seen = on_show(tab)
   for place in [css(".round", text: "1"), css(".round", text: "2"), "Night at the fair"] {
     tab.click(place)
-    seen += picture(tab) + ["{tab.count(css("nav .bear"))} of {tab.count(css("nav .won"))}"]
+    seen += on_show(tab) + ["{tab.count(css("nav .bear"))} of {tab.count(css("nav .won"))}"]
   }
 
   seen
@@ -64,14 +59,14 @@ fn play_at_random(tab: BrowserTab, edit rng: Rng) {
 
 test "whatever was played, and however far the texts go back, the page opens as if none were lost" {
   set_time_limit(300s)
-  var rng = random.new(1), tab = open_page(), disks: List<Disk> = [texts_of(tab)]
+  var rng = random.new(1), tab = open_page(), disks: List<Stored> = [stored(tab)]
   for turn, address in ["/", "/?night", "/?round=2", "/?stall=1-2"].flat_map(each => [each, each]) {
     for _ in 0..3 {
       play_at_random(tab, edit rng)
-      disks.push(texts_of(tab))
+      disks.push(stored(tab))
     }
 
-    unharmed = start_with(texts_of(tab), address, browser: "unharmed {turn}")
+    unharmed = start_with(stored(tab), address, browser: "unharmed {turn}")
     disks.truncate(1 + rng.below(disks.size - 1))
     tab = force_quit(tab, disks[disks.size - 1], address)
     expect tour(tab) == tour(unharmed)
@@ -84,7 +79,7 @@ test "a win that was waiting to be seen is given once, though the page first ope
   for hoop in Hoop.all[..2] { toss_well(tab, hoop) }
   launch(tab, :blue, deal(1).aims[2])
   tab.click("Round 2")
-  disk = texts_of(tab)
+  disk = stored(tab)
   for hoop in Hoop.all { toss_well(tab, hoop, round: 2) }
   again = force_quit(tab, disk, "/?round=1")
   expect again.is_visible("3 tosses win the bear.") and again.count(css("nav .bear")) == 2
@@ -97,7 +92,7 @@ test "saves from before there was a backup open, and are backed up at once" {
   toss_well(player, :red)
   player.click("Night at the fair")
   play_night(player, "w?")
-  var disk = texts_of(player)
+  var disk = stored(player)
   disk.retain((key, _) => not key.starts_with("backup/"))
   disk["scores"] = `{"fewest":[[2,3]]}`
   tab = force_quit(start_with(disk, "/"), Map(), "/")
@@ -126,7 +121,7 @@ test "a damaged backup or number harms no save, and the next force quit loses no
     tab.store(:local, "backup/number", damage)
     tab.reload()
     expect tally(tab)[1] == "1"
-    disk = texts_of(tab)
+    disk = stored(tab)
     toss(tab, :red, wild_aim)
     tab.close()
     expect tally(start_with(disk, "/", browser: damage))[1] == "2"
@@ -137,7 +132,7 @@ test "putting the saves back touches nothing else that the site keeps" {
   tab = open_page()
   tab.store(:local, "another page's", "lost")
   tab.click("Hint (+1 toss)")
-  var disk: Disk = Map()
+  var disk: Stored = Map()
   disk["muted"] = "false"
   again = force_quit(tab, disk, "/")
   expect again.stored_keys(:local) == ["backup/number", "go/1", "muted"]

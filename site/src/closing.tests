@@ -5,10 +5,10 @@ import ./dealer { deal_stall }
 import ./hoops { Hoop }
 import ./night { Night }
 import ./player {
-  night_bar, open_night, play_night, press_and_wait, set_aim, shown_and_kept, slip_in, toss,
-  wait_for_landing,
+  night_bar, open_night, play_night, press_and_wait, set_aim, slip_in, toss, wait_for_landing,
 }
 import ./samples { played }
+import ./snapshots { shown_and_stored }
 
 with test_tabs
 
@@ -79,9 +79,9 @@ test "however the closing card comes, Space and Enter press nothing until Tab ha
     tab = open_night(browser: way.name)
     come_to_closing_card(tab, way)
     expect tab.count(css(".closing")) == 1
-    before = shown_and_kept(tab)
+    before = shown_and_stored(tab)
     press_too_many(tab)
-    expect shown_and_kept(tab) == before
+    expect shown_and_stored(tab) == before
     for key in ["1", "left"] { tab.press(key) }
     press_too_many(tab)
     expect tab.count(css(".closing")) == 1

@@ -1,19 +1,16 @@
 // Keeping a night.
-import test_tabs { BrowserTab, css, role, wait }
+import test_tabs { css, role, wait }
 import ./dealer { deal }
 import ./player {
-  closing_card, hoops_down, launch, marked, message, night_bar, open_night, open_page, picture,
-  play_night, press_and_wait, purse, set_aim, stall_deal, tally, toss, toss_well, wild_aim,
+  closing_card, hoops_down, launch, marked, message, night_bar, open_night, open_page, play_night,
+  press_and_wait, purse, set_aim, stall_deal, tally, toss, toss_well, wild_aim,
 }
 import ./samples { played }
+import ./snapshots { on_show, stored }
 
 with test_tabs
 
 const warning = "This browser won't save, so this night can't be kept."
-
-fn kept_under(tab: BrowserTab, is_wanted: fn(Str) -> Bool) -> List<(Text, Text?)> {
-  tab.stored_keys(:local).filter(key => is_wanted(key)).map(key => (key, tab.stored(:local, key)))
-}
 
 test "a toss in the air is kept, through a reload and a visit to a round" {
   tab = open_night()
@@ -22,12 +19,12 @@ test "a toss in the air is kept, through a reload and a visit to a round" {
   tab.reload()
   expect night_bar(tab)[..3] == ["1", "1 of 5", "20"] and hoops_down(tab) == 2
   expect message(tab) == "Your night has been picked up again, with 20 tosses in the purse."
-  before = picture(tab)
+  before = on_show(tab)
   tab.click("Round 1")
   expect night_bar(tab).is_empty() and hoops_down(tab) == 0 and tab.is_visible("Show me")
   toss(tab, :red, wild_aim)
   tab.click("Night at the fair")
-  expect picture(tab) == before and purse(tab) == "20"
+  expect on_show(tab) == before and purse(tab) == "20"
   expect marked(tab) == ["Night at the fair"]
   tab.click("Round 1")
   tab.reload()
@@ -52,9 +49,9 @@ test "a card, a hint, the aims and the pick are all there after each reload" {
   for step in ["?", "r", "yb", "n", "B", "w", "ryb", "n", "ww"] {
     play_night(tab, step)
     set_aim(tab, :blue, wild_aim)
-    before = picture(tab)
+    before = on_show(tab)
     for _ in 0..2 { tab.reload() }
-    expect picture(tab) == before
+    expect on_show(tab) == before
   }
 
   expect tab.is_visible("8 tickets, with 14 tosses left")
@@ -149,11 +146,11 @@ test "a browser that stops saving plays on, says so, and gives no toss back" {
   tab.set_storage_full(true)
   play_night(tab, "yb n R")
   expect night_bar(tab)[..4] == ["1", "2 of 5", "18", "5"] and tab.texts(role(:alert)) == [warning]
-  before = picture(tab)
+  before = on_show(tab)
   tab.click("Round 1")
   expect tab.texts(role(:alert)).is_empty()
   tab.click("Night at the fair")
-  expect picture(tab) == before and tab.is_visible(warning)
+  expect on_show(tab) == before and tab.is_visible(warning)
   tab.reload()
   expect night_bar(tab)[..3] == ["2", "1 of 5", "22"]
 }
@@ -186,11 +183,12 @@ test "a night changes nothing of a round's, even a win that's waiting to be seen
   tab = open_page()
   for hoop in Hoop.all[..2] { toss_well(tab, hoop) }
   launch(tab, :blue, deal(1).aims[2])
-  before = kept_under(tab, key => key != "backup/number")
+  before = stored(tab).filter((key, _) => key != "backup/number")
   tab.click("Night at the fair")
   tab.reload()
   play_night(tab, "?ryb n Rw ryb")
-  expect kept_under(tab, key => key != "backup/number" and not key.starts_with("fair/")) == before
+  expect stored(tab).filter((key, _) => key != "backup/number" and not key.starts_with("fair/"))
+    == before
   tab.click("Round 1")
   expect tab.is_visible("3 tosses win the bear.") and tab.is_visible("Round 1, bear won")
 }
@@ -198,7 +196,7 @@ test "a night changes nothing of a round's, even a win that's waiting to be seen
 test "a round changes nothing of a night's, and the stallholder doesn't follow into one" {
   tab = open_night()
   play_night(tab, "?R")
-  (seen, before) = (picture(tab), kept_under(tab, key => key.starts_with("fair/")))
+  (seen, before) = (on_show(tab), stored(tab).filter((key, _) => key.starts_with("fair/")))
   tab.click("Round 1")
   tab.click("Hint (+1 toss)")
   for hoop in Hoop.all { toss_well(tab, hoop) }
@@ -206,7 +204,7 @@ test "a round changes nothing of a night's, and the stallholder doesn't follow i
   wait(1s)
   tab.click("Night at the fair")
   wait(15s)
-  expect picture(tab) == seen and kept_under(tab, key => key.starts_with("fair/")) == before
+  expect on_show(tab) == seen and stored(tab).filter((key, _) => key.starts_with("fair/")) == before
 }
 
 test "a visit to the plain address opens a round, and begins no night" {

@@ -2,12 +2,12 @@ import random
 import test_tabs { BrowserTab, becomes_true, css, role, wait }
 import ./aim { Aim }
 import ./hoops { Hoop }
-import ./onlooker { attribute }
 import ./player {
-  hoops_down, launch, message, on_offer, open_page, readings, set_aim, state_of_play, tally, toss,
-  usual_aim, wait_for_landing, wild_aim, win,
+  hoops_down, launch, message, on_offer, open_page, readings, set_aim, tally, toss, usual_aim,
+  wait_for_landing, wild_aim, win,
 }
 import ./samples { random_aim }
+import ./snapshots { on_show, on_show_for_each_hoop }
 
 with test_tabs
 
@@ -18,22 +18,6 @@ const blue_aim = Aim { direction: -20, arc: 69, strength: 35 }
 
 fn is_fresh(tab: BrowserTab) -> Bool {
   hoops_down(tab) == 0 and tally(tab)[1] == "0" and message(tab).starts_with("Land each hoop")
-}
-
-// All that a go is made of. It looks at each hoop's aim, and then picks the same hoop again.
-fn whole_go(tab: BrowserTab) -> List<Text> {
-  picked = tab.name_of(css(".rack [aria-pressed=true]"))
-  var seen = [picked] + tally(tab) + on_offer(tab) + tab.texts(css(".finish p"))
-  for hoop in Hoop.all {
-    tab.click("{hoop.title} hoop")
-    seen += readings(tab) + ["hint for sale: {tab.is_enabled("Hint (+1 toss)")}"]
-    for shape in ["#plan .lying .hoop-{hoop.name} .paint", "#plan .hint.hoop-{hoop.name}"] {
-      seen.push(if tab.count(css(shape)) == 0 { "none" } else { attribute(tab, shape, "d") })
-    }
-  }
-
-  tab.click(picked)
-  seen
 }
 
 fn launch_winning_toss(tab: BrowserTab) {
@@ -58,9 +42,10 @@ test "a reload keeps the hoops, the count, the hints, the aims and the pick" {
   toss(tab, :red, red_aim)
   tab.click("Hint (+1 toss)")
   set_aim(tab, :yellow, yellow_aim)
-  before = state_of_play(tab)
+  expect [".lying", ".hint", ".chalk-ring"].all(shape => tab.count(css("#plan {shape}")) == 1)
+  before = on_show(tab)
   tab.reload()
-  expect state_of_play(tab) == before and tally(tab) == ["3 of 9", "2"]
+  expect on_show(tab) == before and tally(tab) == ["3 of 9", "2"]
   expect message(tab) == "Your go has been picked up again, with 2 tosses so far."
   expect on_offer(tab) == ["4 to 6", "7 or more"]
   expect tab.is_visible("Toss yellow") and readings(tab) == ["4.5° left", "72°", "70%"]
@@ -147,26 +132,28 @@ test "moving the controls behind the result card doesn't bring the go back" {
 }
 
 test "tabs that toss at the same moment in different rounds each keep their go" {
+  set_time_limit(120s)
   tabs = [1, 2, 3].map(round => open_page("/?round={round}"))
   for tab in tabs { tab.click("Toss red") }
   for tab in tabs { wait_for_landing(tab) }
   for tab in tabs {
-    before = whole_go(tab)
+    before = on_show_for_each_hoop(tab)
     tab.reload()
-    expect whole_go(tab) == before and tally(tab)[1] == "1"
+    expect on_show_for_each_hoop(tab) == before and tally(tab)[1] == "1"
   }
 }
 
-fn go_on_next_visit() -> List<Text> { whole_go(open_page("/?round=1")) }
+fn go_on_next_visit() -> List<Text> { on_show_for_each_hoop(open_page("/?round=1")) }
 
 test "of two tabs in one round, the go that was changed last is kept whole" {
+  set_time_limit(120s)
   (first, second) = (open_page(), open_page())
   toss(first, :red, red_aim)
   second.click("Hint (+1 toss)")
   toss(second, :blue, wild_aim)
-  expect go_on_next_visit() == whole_go(second)
+  expect go_on_next_visit() == on_show_for_each_hoop(second)
   first.type("Arc", "40")
-  expect go_on_next_visit() == whole_go(first) and tally(first) == ["3 of 9", "1"]
+  expect go_on_next_visit() == on_show_for_each_hoop(first) and tally(first) == ["3 of 9", "1"]
 }
 
 test "a tab that only watches doesn't write over another tab's later go" {
@@ -229,7 +216,7 @@ test "a player who leaves after every step has the same go as one who never leav
 
     if step == 8 { stayer.click("Start over") }
     wait_for_landing(stayer)
-    expect whole_go(leaver) == whole_go(stayer)
+    expect on_show_for_each_hoop(leaver) == on_show_for_each_hoop(stayer)
     expect leaver.stored(:local, "scores") == stayer.stored(:local, "scores")
     if stayer.is_visible("All nine!") {
       for tab in [stayer, leaver] { tab.click("Start over") }

@@ -3,9 +3,9 @@ import test_tabs { BrowserTab, becomes_true, css, wait }
 import ./dealer { deal_stall }
 import ./hoops { Hoop }
 import ./player {
-  hoops_down, night_bar, open_night, open_page, play_night, readings, shown_and_kept, tally, toss,
-  usual_aim, win,
+  hoops_down, night_bar, open_night, open_page, play_night, readings, tally, toss, usual_aim, win,
 }
+import ./snapshots { shown_and_stored }
 
 with test_tabs
 
@@ -111,12 +111,12 @@ test "for half a second after any card's button or answer, no press does anythin
   ] {
     tab = come_to(button)
     tab.click(button)
-    after_one_press = shown_and_kept(tab)
+    after_one_press = shown_and_stored(tab)
     wait(450ms)
     press_space_and_enter(tab)
-    expect shown_and_kept(tab) == after_one_press
+    expect shown_and_stored(tab) == after_one_press
     click_and_tap_everything(tab)
-    expect shown_and_kept(tab) == after_one_press and tab.count(css("dialog[open]")) == 0
+    expect shown_and_stored(tab) == after_one_press and tab.count(css("dialog[open]")) == 0
     wait(50ms)
     tab.click("Round 5")
     expect tab.address().ends_with("?round=5")

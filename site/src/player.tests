@@ -5,7 +5,6 @@ import ./dealer { Deal, NightNumber, Round, StallNumber, deal, deal_stall }
 import ./diary { Diary }
 import ./hoops { Hoop }
 import ./night { Night }
-import ./onlooker { attribute }
 import ./samples { scripted_toss }
 
 // This falls in the near right corner, clear of every bottle in the first round.
@@ -79,13 +78,6 @@ pub fn tally(tab: BrowserTab) -> List<Text> { tab.texts(css(".tally dd")) }
 
 pub fn on_offer(tab: BrowserTab) -> List<Text> { tab.texts(css(".offer:not(.gone) text")) }
 
-// The stall's shapes show the bottles, the hoops, the hint and the aim.
-pub fn state_of_play(tab: BrowserTab) -> List<Text> {
-  paths =
-    [".lying .paint", ".hint", ".chalk-ring"].map(shape => attribute(tab, "#plan {shape}", "d"))
-  paths + tally(tab) + tab.texts(css(".plan li")) + [tab.address()]
-}
-
 pub fn win(tab: BrowserTab, round: Round = 1) {
   for hoop in Hoop.all { toss_well(tab, hoop, round: round) }
 }
@@ -134,23 +126,4 @@ pub fn slip_in(tab: BrowserTab, night: Night, is_heard: Bool) {
 
 pub fn closing_card(tab: BrowserTab) -> List<Text> {
   tab.texts(css(".closing :is(li, .total, .best)"))
-}
-
-// All that shows of a night, but for the message. Looking presses nothing.
-pub fn picture(tab: BrowserTab) -> List<Text> {
-  var seen = night_bar(tab) + tally(tab) + readings(tab) + on_offer(tab)
-  seen += tab.texts(css(":is(.plan li, #toss, .finish)"))
-  for hoop in Hoop.all {
-    for shape in ["#plan .lying .hoop-{hoop.name} .paint", "#plan .hint.hoop-{hoop.name}"] {
-      seen.push(if tab.count(css(shape)) == 0 { "none" } else { attribute(tab, shape, "d") })
-    }
-  }
-
-  seen
-}
-
-// The backup's number goes up with every save, so this shows even one that was taken back.
-pub fn shown_and_kept(tab: BrowserTab) -> List<Text> {
-  kept = tab.stored_keys(:local).map(key => tab.stored(:local, key) else "none")
-  kept + picture(tab) + sliders.map(each => tab.value(each)) + [tab.address()]
 }

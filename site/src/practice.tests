@@ -4,13 +4,13 @@ import test_tabs { BrowserTab, becomes_true, css, wait }
 import ./aim { Aim }
 import ./dealer { Deal, deal, deal_stall }
 import ./hoops { Hoop }
-import ./onlooker { attribute, lying_outline }
+import ./onlooker { attribute }
 import ./player {
   closing_card, hoops_down, launch, marked, message, night_bar, on_offer, open_night, open_page,
-  picture, play_night, press_and_wait, readings, tall_windows, tally, toss, toss_well, usual_aim,
-  wild_aim,
+  play_night, press_and_wait, readings, tall_windows, tally, toss, toss_well, usual_aim, wild_aim,
 }
 import ./samples { random_aim, scripted_toss }
+import ./snapshots { floor_of, on_show, stored }
 
 with test_tabs
 
@@ -34,18 +34,11 @@ fn title(tab: BrowserTab) -> Text { tab.texts(css("h1")).join("") }
 
 fn stall_button(stall: Int) -> Text { css(".closing li:nth-child({stall}) button") }
 
-// The breeze, each bottle's place and label, each hoop's place and the counts.
-fn floor_of(tab: BrowserTab) -> List<Text> {
-  places = List.filled_by(9, index => {
-    attribute(tab, "#plan > :nth-child({index + 1} of .bottle)", "transform")
-  })
-
-  hoops = Hoop.all.map(hoop => lying_outline(tab, :plan, hoop).map(at => "{at.x} {at.y}").join(" "))
-  tab.texts(css(":is(.forecast, .plan li)")) + places + hoops + tally(tab)
-}
-
-fn all_kept(tab: BrowserTab) -> List<(Text, Text?)> {
-  tab.stored_keys(:local).sorted().map(key => (key, tab.stored(:local, key)))
+fn bottle_places(tab: BrowserTab) -> List<Text> {
+  List.filled_by(
+    9,
+    index => attribute(tab, "#plan > :nth-child({index + 1} of .bottle)", "transform"),
+  )
 }
 
 test "a stall's address opens it fresh each time, and leaves the next night as it was" {
@@ -53,9 +46,9 @@ test "a stall's address opens it fresh each time, and leaves the next night as i
   tab = after_night(short_night)
   press_and_wait(tab, "Next night")
   play_night(tab, "R")
-  night = picture(tab)
+  night = on_show(tab)
   tab.visit("/?stall=1-5")
-  fresh = picture(tab)
+  fresh = on_show(tab)
   expect title(tab) == "Practice: night 1, stall 5" and marked(tab).is_empty()
   expect tab.texts(css(".forecast"))[0].starts_with("Strong breeze")
   toss_at(tab, deal_stall(1, 5), "RY")
@@ -63,10 +56,10 @@ test "a stall's address opens it fresh each time, and leaves the next night as i
   expect tally(tab)[1] == "3" and hoops_down(tab) == 2
   tab.reload()
   expect title(tab) == "Practice: night 1, stall 5" and tab.address().ends_with("?stall=1-5")
-  expect picture(tab) == fresh and hoops_down(tab) == 0 and tally(tab)[1] == "0"
+  expect on_show(tab) == fresh and hoops_down(tab) == 0 and tally(tab)[1] == "0"
   tab.click("Night at the fair")
   expect night_bar(tab)[..3] == ["2", "1 of 5", "21"] and hoops_down(tab) == 1
-  expect picture(tab) == night and title(tab) == "Three Rings, Nine Bottles"
+  expect on_show(tab) == night and title(tab) == "Three Rings, Nine Bottles"
 }
 
 test "an address with no such stall opens the plain address's round, and says so" {
@@ -98,11 +91,11 @@ test "in an address, a stall outranks a night, and a night a round, which only t
 }
 
 fn expect_refused(tab: BrowserTab, night: Int, stall: Int) {
-  before = all_kept(tab)
+  before = stored(tab)
   tab.visit("/?stall={night}-{stall}")
   expect marked(tab) == ["1"] and title(tab) == "Three Rings, Nine Bottles"
   expect message(tab).starts_with("You can't practice that stall until night {night} is over")
-  expect all_kept(tab) == before
+  expect stored(tab) == before
 }
 
 test "no address shows a stall of a night that's under way or to come, or begins a night" {
@@ -132,7 +125,7 @@ test "nothing that's done in practice is kept, and no round's go shows in it" {
   tab = after_night("wwwww")
   tab.click("Round 1")
   toss(tab, :red, wild_aim)
-  (round, before) = (picture(tab), all_kept(tab))
+  (round, before) = (on_show(tab), stored(tab))
   tab.visit("/?stall=1-2")
   expect tally(tab)[1] == "0" and readings(tab) == usual_aim
   tab.click("Hint (+1 toss)")
@@ -142,7 +135,7 @@ test "nothing that's done in practice is kept, and no round's go shows in it" {
   wait(1s)
   tab.click("Round 1")
   wait(15s)
-  expect all_kept(tab) == before and picture(tab) == round and marked(tab) == ["1"]
+  expect stored(tab) == before and on_show(tab) == round and marked(tab) == ["1"]
 }
 
 test "starting a stall over keeps the aims, and opening it again doesn't" {
@@ -163,10 +156,10 @@ test "a round's win that's waiting to be seen waits through practice, and is giv
   tab.click("Round 1")
   for hoop in Hoop.all[..2] { toss_well(tab, hoop) }
   launch(tab, :blue, deal(1).aims[2])
-  before = all_kept(tab)
+  before = stored(tab)
   tab.visit("/?stall=1-1")
   toss_at(tab, deal_stall(1, 1), "Rryb")
-  expect tab.is_visible("4 tosses win the duck.") and all_kept(tab) == before
+  expect tab.is_visible("4 tosses win the duck.") and stored(tab) == before
   tab.click("Round 1")
   expect tab.is_visible("3 tosses win the bear.") and tab.is_visible("Round 1, bear won")
 }
@@ -182,19 +175,20 @@ test "practice goes on while another tab plays the night, and then goes back to 
   expect becomes_true(10s, () => hoops_down(tab) == 2)
   toss_at(tab, deal_stall(1, 1), "b")
   press_and_wait(tab, "Back to the fair")
-  expect night_bar(tab)[..3] == ["2", "1 of 5", "21"] and picture(tab) == picture(other)
+  expect night_bar(tab)[..3] == ["2", "1 of 5", "21"] and on_show(tab) == on_show(other)
 }
 
 test "a stall that was given up can be watched and won, and the closing card stays as it was" {
   set_time_limit(120s)
   tab = after_night("ryb n w")
-  given_up = floor_of(tab)
+  given_up = floor_of(tab) + bottle_places(tab)
   play_night(tab, "www")
-  (card, before) = (closing_card(tab), all_kept(tab))
+  (card, before) = (closing_card(tab), stored(tab))
   expect tab.is_visible("Press a stall to practice it.")
   press_and_wait(tab, "Practice stall 3, no prize")
   expect title(tab) == "Practice: night 1, stall 3" and tab.address().ends_with("?stall=1-3")
-  expect floor_of(tab) == given_up and tab.texts(css(".forecast"))[0].starts_with("Fresh breeze")
+  expect floor_of(tab) + bottle_places(tab) == given_up
+  expect tab.texts(css(".forecast"))[0].starts_with("Fresh breeze")
   expect hoops_down(tab) == 0 and tally(tab)[1] == "0" and on_offer(tab).size == 3
   expect tab.is_visible("Start over") and not tab.is_visible("Walk on")
   expect night_bar(tab).is_empty() and marked(tab).is_empty() and tab.count(css(".sky")) == 0
@@ -210,7 +204,7 @@ test "a stall that was given up can be watched and won, and the closing card sta
   expect closing_card(tab) == card and tab.address().ends_with("?night")
   expect card[..6]
     == ["bear", "no prize", "no prize", "no prize", "no prize", "5 tickets, with 19 tosses left"]
-  expect tab.count(css("nav .won")) == 0 and all_kept(tab) == before
+  expect tab.count(css("nav .won")) == 0 and stored(tab) == before
 }
 
 test "a stall that wasn't reached can be won, which changes no round and no best night" {
@@ -237,7 +231,7 @@ test "each stall has the floor that its night gave it, and a toss lands where it
   aims = List.filled_by(5, _ => random_aim(edit rng))
   floors = aims.map(aim => {
     toss(tab, :yellow, aim)
-    floor = floor_of(tab)
+    floor = floor_of(tab) + bottle_places(tab)
     play_night(tab, "w")
     floor
   })
@@ -248,7 +242,7 @@ test "each stall has the floor that its night gave it, and a toss lands where it
     expect tab.is_visible("Toss red") and readings(tab) == usual_aim
     if index % 2 == 1 { tab.reload() }
     toss(tab, :yellow, aim)
-    expect floor_of(tab) == floors[index]
+    expect floor_of(tab) + bottle_places(tab) == floors[index]
     launch(tab, :red, wild_aim)
     tab.click("Night at the fair")
   }

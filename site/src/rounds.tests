@@ -1,8 +1,8 @@
 import test_tabs { css, wait }
 import ./player {
-  marked, message, open_page, press_and_wait, readings, state_of_play, tally, toss, usual_aim,
-  wild_aim, win,
+  marked, message, open_page, press_and_wait, readings, tally, toss, usual_aim, wild_aim, win,
 }
+import ./snapshots { on_show }
 
 with test_tabs
 
@@ -89,7 +89,8 @@ test "only a button that offers a new go ends the one that's under way" {
   tab = open_page("/?round=14")
   tab.click("Hint (+1 toss)")
   toss(tab, :red, wild_aim)
-  before = state_of_play(tab)
+  expect [".lying", ".hint", ".chalk-ring"].all(shape => tab.count(css("#plan {shape}")) == 1)
+  before = on_show(tab)
 
   // That leaves Toss, Show me, Start over, the night and the other eight rounds.
   harmless = [
@@ -101,6 +102,6 @@ test "only a button that offers a new go ends the one that's under way" {
     tab.press_in(button, "enter")
     tab.press("escape")
     tab.click("Red hoop")
-    expect state_of_play(tab) == before
+    expect on_show(tab) == before
   }
 }

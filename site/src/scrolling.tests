@@ -3,9 +3,9 @@ import random
 import test_tabs { BrowserTab, css, open_blank_tab }
 import ./aim { Aim }
 import ./player {
-  hoops_down, open_page, readings, set_aim, shown_and_kept, sliders, tally, toss, toss_well,
-  wild_aim,
+  hoops_down, open_page, readings, set_aim, sliders, tally, toss, toss_well, wild_aim,
 }
+import ./snapshots { shown_and_stored }
 
 with test_tabs
 
@@ -88,7 +88,7 @@ test "wherever a swipe begins, if it scrolls then nothing changes that's shown o
     scroll_to_top(tab)
     page = css("main")
     (stall, height) = (tab.bounding_box(css("#stall")), tab.bounding_box(page).height)
-    before = shown_and_kept(tab)
+    before = shown_and_stored(tab)
 
     // These are closer together than any control is tall. A finger on the stall never scrolls.
     for row in 2..((height - 60.0) / 24.0).to_int_clamped(0, 100) {
@@ -100,7 +100,7 @@ test "wherever a swipe begins, if it scrolls then nothing changes that's shown o
       tab.finger_down(page, x, y)
       tab.finger_move(page, x + F64(rng.between(-30, 30)), if is_low { y + 55.0 } else { y - 55.0 })
       tab.finger_up()
-      expect tab.bounding_box(page).y != top and shown_and_kept(tab) == before
+      expect tab.bounding_box(page).y != top and shown_and_stored(tab) == before
     }
   }
 }

@@ -6,10 +6,11 @@ import ./diary { Diary }
 import ./hoops { Hoop }
 import ./night { Night }
 import ./player {
-  hoops_down, launch, message, night_bar, open_night, picture, play_night, press_and_wait, purse,
-  readings, set_aim, slip_in, stall_deal, wait_for_landing, wild_aim,
+  hoops_down, launch, message, night_bar, open_night, play_night, press_and_wait, purse, readings,
+  set_aim, slip_in, stall_deal, wait_for_landing, wild_aim,
 }
 import ./samples { played }
+import ./snapshots { on_show }
 
 with test_tabs
 
@@ -21,9 +22,9 @@ test "a second tab follows the first, and either can toss" {
   expect second.is_visible("Next stall")
   play_night(first, "n R")
   expect night_bar(second)[1..4] == ["2 of 5", "18", "5"] and hoops_down(second) == 1
-  expect picture(second) == picture(first)
+  expect on_show(second) == on_show(first)
   play_night(second, "Y")
-  expect purse(first) == "17" and purse(second) == "17" and picture(second) == picture(first)
+  expect purse(first) == "17" and purse(second) == "17" and on_show(second) == on_show(first)
 }
 
 test "a press on an out-of-date picture spends nothing and writes nothing, and catches up" {
@@ -88,12 +89,12 @@ test "a toss flies on while another tab aims, and is down at once when that one 
   set_aim(other, :blue, wild_aim)
   expect message(thrower) == "Red is in the air…" and hoops_down(other) == 1
   wait_for_landing(thrower)
-  expect picture(thrower) == picture(other) and thrower.is_visible("Toss blue")
+  expect on_show(thrower) == on_show(other) and thrower.is_visible("Toss blue")
   launch(thrower, :yellow, wild_aim)
   other.click("Hint (+1 toss)")
-  expect picture(thrower) == picture(other) and purse(thrower) == "19"
+  expect on_show(thrower) == on_show(other) and purse(thrower) == "19"
   wait(10s)
-  expect picture(thrower) == picture(other) and hoops_down(thrower) == 2
+  expect on_show(thrower) == on_show(other) and hoops_down(thrower) == 2
 }
 
 test "a save that crosses with this tab's toss doesn't give the toss back" {
@@ -121,7 +122,7 @@ test "when one tab can't save, another neither replays its tosses nor cuts its n
   expect night_bar(player)[..3] == ["1", "1 of 5", "20"] and night_bar(other)[0] == "2"
   player.set_storage_full(false)
   play_night(player, "R")
-  expect purse(player) == "19" and picture(other) == picture(player)
+  expect purse(player) == "19" and on_show(other) == on_show(player)
 }
 
 test "three tabs that press at random, with hoops in the air, pay once for each toss and hint" {
@@ -156,5 +157,5 @@ test "three tabs that press at random, with hoops in the air, pay once for each 
   }
 
   wait(10s)
-  expect number != "1" and tabs.all(tab => picture(tab) == picture(tabs[0]))
+  expect number != "1" and tabs.all(tab => on_show(tab) == on_show(tabs[0]))
 }

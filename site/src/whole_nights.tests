@@ -1,10 +1,11 @@
 // A night as it's played on the page, in one tab.
 import test_tabs { BrowserTab, css, wait }
 import ./player {
-  closing_card, message, night_bar, on_offer, open_night, open_page, picture, play_night,
-  press_and_wait, purse, readings, set_aim, stall_deal, tall_windows, tally, usual_aim,
-  wait_for_landing, wild_aim, windows,
+  closing_card, message, night_bar, on_offer, open_night, open_page, play_night, press_and_wait,
+  purse, readings, set_aim, stall_deal, tall_windows, tally, usual_aim, wait_for_landing, wild_aim,
+  windows,
 }
+import ./snapshots { on_show }
 
 with test_tabs
 
@@ -50,10 +51,10 @@ test "a night of hints, bad tosses and walking on is won with the last toss in t
   play_night(tab, "n RRRRryb")
   expect tab.is_visible("7 tosses win the lollipop.") and purse(tab) == "11"
   play_night(tab, "n RR")
-  before = picture(tab)
+  before = on_show(tab)
   tab.click("Walk on")
   press_and_wait(tab, "Keep playing")
-  expect picture(tab) == before
+  expect on_show(tab) == before
   play_night(tab, "w")
   expect night_bar(tab)[1..4] == ["4 of 5", "9", "4"] and on_offer(tab).size == 3
   play_night(tab, "ryb")
