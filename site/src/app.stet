@@ -11,6 +11,8 @@ import ./night_bar { NightBar }
 import ./plan { Plan }
 import ./play
 import ./rounds { RoundPicker }
+import ./saves
+import ./scores
 import ./sound
 import ./stall { Stall }
 import ./kept_goes
@@ -22,9 +24,18 @@ claim never uses Storage.set except [
   sound.toggle_mute,
   kept_goes.save,
   kept_goes.forget,
-  Fair.open,
+  Fair.save,
   Fair.catch_up,
   Fair.press,
+  backup.restore,
+  backup.refresh,
+]
+
+// Nothing is saved behind the backup's back. Whether the sound is on isn't a save.
+claim never uses Storage.set except [
+  saves.write,
+  scores.record,
+  sound.toggle_mute,
   backup.restore,
   backup.refresh,
 ]
@@ -36,7 +47,8 @@ claim never uses kept_goes.save except [play.keep]
 // or on the way into the night.
 claim never uses kept_goes.forget except [play.forget_go]
 claim never uses Fair.press except [play.press_at_fair]
-claim never uses Fair.catch_up except [play.press_at_fair, play.catch_up, play.open_night]
+claim never uses Fair.catch_up except [play.press_at_fair, play.catch_up]
+claim never uses Fair.save except [play.press_at_fair, play.catch_up, play.save_night]
 claim never uses Fair.open except [play.place_at, play.open_night]
 
 // The stallholder's tosses never enter the player's go.

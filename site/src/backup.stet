@@ -1,6 +1,7 @@
 // A browser holds its texts in memory for up to a minute, and loses them if it's killed. A file
 // goes straight to the disk. So the player's saves are copied to a file, and put back from there.
 import json { Json }
+import ./saves { is_save }
 
 // Each backup gets the next number, which is also saved among the texts. So if theirs is lower than
 // the file's, they've gone back in time.
@@ -21,18 +22,13 @@ fn kept_number() -> Int {
   if 0 <= number < Int.max_value() { number } else { 0 }
 }
 
-// Other pages at this site may have keys of their own.
-fn is_save(key: Str) -> Bool {
-  key == "scores" or key.starts_with("go/") or key.starts_with("fair/")
-}
-
 fn current() -> Backup {
-  var saves = Map<Text, Text>()
+  var texts = Map<Text, Text>()
   for key in Storage.keys(:local) {
-    if is_save(key) and Storage.get(:local, key) is some(text) { saves[key] = text }
+    if is_save(key) and Storage.get(:local, key) is some(text) { texts[key] = text }
   }
 
-  Backup { number: kept_number(), saves }
+  Backup { number: kept_number(), saves: texts }
 }
 
 // Puts back what a force quit took, and gives true if the page opened with older saves than those.
@@ -60,7 +56,14 @@ fn put_back(backup: Backup) {
   _ = Storage.set(:local, number_key, "{backup.number}")
 }
 
-pub action refresh() {
+// A task runs once the press is over, so the backup never has half of what one press saved.
+task follow_saves {
+  restart on saves.changes
+
+  refresh()
+}
+
+action refresh() {
   queue if running
 
   var latest = current()

@@ -5,11 +5,12 @@ import ./diary { Diary, impossible_nights }
 import ./hoops { Hoop }
 import ./night { Move, Night }
 import ./outcome { Outcome, better }
+import ./saves
 
-// Each has its own key, so that damage to the night harms neither of the others.
-const night_key = "fair/night"
-const begun_key = "fair/begun"
-const best_key = "fair/best"
+// Each has its own save, so that damage to the night harms neither of the others.
+const night_save = "night"
+const begun_save = "begun"
+const best_save = "best"
 
 spec fn is_own(key: Str) -> Bool {
   key == "fair/night" or key == "fair/begun" or key == "fair/best"
@@ -25,14 +26,12 @@ pub type Fair {
   seen: Texts,
 }
 
-// Picks up the night that's under way, or begins one.
+// Picks up the night that's under way, or else the next, which hasn't begun until it's saved.
 pub fn Fair.open() -> Fair {
-  claim before Storage.set(_, key, _) { is_own(key) }
+  claim never uses Storage.set
 
   (seen, best) = (Texts.read(), kept_best())
-  var fair = Fair { night: seen.night_to_play(best, none), best, seen }
-  fair.save()
-  fair
+  Fair { night: seen.night_to_play(best, none), best, seen }
 }
 
 // Takes up what other tabs have done, and gives true if this one was behind. If the night has gone,
@@ -45,6 +44,7 @@ pub fn Fair.catch_up(edit self) -> Bool {
   texts = Texts.read()
   if texts == @seen { return false }
   @seen = texts
+  saves.note_change()
   found = texts.night_to_play(@best, @night)
   if found == @night { return false }
 
@@ -88,20 +88,22 @@ pub fn Fair.press(edit self, press: Press) -> Bool {
   true
 }
 
-fn Fair.save(edit self) {
+pub fn Fair.save(edit self) {
+  claim before Storage.set(_, key, _) { is_own(key) }
+
   @best = better(@best, Outcome.of_night(@night))
-  has_best = if @best is some(best) { put(best_key, best.text()) } else { true }
+  has_best = if @best is some(best) { put(best_save, best.text()) } else { true }
   diary = Diary.of(@night)
-  has_night = put(night_key, diary.text())
+  has_night = put(night_save, diary.text())
 
   if has_night {
     @seen.night = diary.text()
   } else if not (@seen.diary() is some(older) and older.follows(diary)) {
     // If a night with fewer moves stayed behind, picking it up would give their tosses back.
-    if Storage.set(:local, night_key, none) { @seen.night = none }
+    if saves.write(:fair, night_save, none) { @seen.night = none }
   }
 
-  has_number = put(begun_key, "{@night.number}")
+  has_number = put(begun_save, "{@night.number}")
   if has_number { @seen.begun = "{@night.number}" }
   @is_kept = has_best and has_night and has_number
 }
@@ -109,17 +111,17 @@ fn Fair.save(edit self) {
 // Whether a night is behind this browser, so that seeing its stalls can't help in it.
 pub fn has_ended(number: NightNumber) -> Bool { Texts.read().has_ended(number, kept_best()) }
 
-fn put(key: Str, text: Str) -> Bool {
-  Storage.get(:local, key) == text or Storage.set(:local, key, text)
+fn put(name: Str, text: Str) -> Bool {
+  saves.read(:fair, name) == text or saves.write(:fair, name, text)
 }
 
-fn kept_best() -> Outcome? { Outcome.from_text(try Storage.get(:local, best_key)) }
+fn kept_best() -> Outcome? { Outcome.from_text(try saves.read(:fair, best_save)) }
 
 // What the browser holds of a night, which may be anything at all.
 data Texts { night: Text?, begun: Text? }
 
 fn Texts.read() -> Texts {
-  Texts { night: Storage.get(:local, night_key), begun: Storage.get(:local, begun_key) }
+  Texts { night: saves.read(:fair, night_save), begun: saves.read(:fair, begun_save) }
 }
 
 fn Texts.last_begun(self) -> NightNumber? {

@@ -2,12 +2,11 @@
 // to one round's go can touch another's.
 import ./dealer { Round }
 import ./go { Go }
-
-fn key_of(round: Round) -> Text { "go/{round}" }
+import ./saves
 
 // A round with no go, or with one that can't be read, opens fresh.
 pub fn load(round: Round) -> Go {
-  text = Storage.get(:local, key_of(round)) else return Go()
+  text = saves.read(:go, "{round}") else return Go()
   Go.from_text(text) else Go()
 }
 
@@ -15,14 +14,12 @@ pub fn save(round: Round, latest: Go) {
   claim before Storage.set(_, key, _) { key == "go/{round}" }
 
   // If an older go stayed behind, picking it up would forgive the tosses since.
-  if not Storage.set(:local, key_of(round), latest.text()) {
-    _ = Storage.set(:local, key_of(round), none)
-  }
+  if not saves.write(:go, "{round}", latest.text()) { _ = saves.write(:go, "{round}", none) }
 }
 
 // A go that another tab has saved since is left alone.
 pub fn forget(round: Round, ended: Go) {
   claim before Storage.set(_, key, _) { key == "go/{round}" }
 
-  if load(round) == ended { _ = Storage.set(:local, key_of(round), none) }
+  if load(round) == ended { _ = saves.write(:go, "{round}", none) }
 }

@@ -14,15 +14,13 @@ import ./hoops { Hoop }
 import ./kept_goes
 import ./night { Night }
 import ./pause
-import ./prizes { Prize, Scores, prizes_between }
+import ./prizes { Prize, prizes_between }
+import ./scores
 import ./sound
 import ./stall_name { StallName }
 import ./words
 
 pub data Airborne { hoop: Hoop, pose: Pose }
-
-live saved_scores = storage.slot("scores", Scores {})
-pub live scores = @saved_scores.value
 
 data Address { round: Text?, stall: Text?, is_night: Bool }
 
@@ -123,7 +121,7 @@ fn Address.named_round(self) -> Round? {
 }
 
 fn round_at(address: Address) -> Round {
-  address.named_round() else Round.of(@scores.first_unwon()) else 1
+  address.named_round() else Round.of(scores.best.first_unwon()) else 1
 }
 
 fn place_at(address: Address) -> Place {
@@ -150,12 +148,13 @@ fn first_message(address: Address) -> Text {
 
 // Opens the page afresh, from what the browser keeps now.
 fn open_again(address: Address) {
-  @saved_scores.read_again()
+  scores.read_again()
   match place_at(address) {
     :round => open_round(round_at(address))
     :practice(name) => open_practice(name)
     :night(visit) => {
       leave_for(:night(visit))
+      save_night()
       set_out_night()
     }
   }
@@ -166,13 +165,6 @@ fn open_again(address: Address) {
 
 task recover_from_force_quit {
   if await backup.restore() { open_again(@first_address else current_address()) }
-}
-
-// Each save goes with a change to one of these, apart from the end of a won go.
-task back_up_saves {
-  restart on @go, @fair, @scores
-
-  backup.refresh()
 }
 
 fn leave_for(take next: Place) {
@@ -196,10 +188,22 @@ pub fn open_night() {
     return
   }
 
-  var visit = @fair_set_aside.take() else Fair.open()
-  _ = visit.catch_up()
-  leave_for(:night(visit))
+  if @fair_set_aside.take() is some(visit) {
+    leave_for(:night(visit))
+    _ = catch_up()
+  } else {
+    leave_for(:night(Fair.open()))
+    save_night()
+  }
+
   set_out_night()
+}
+
+// The page may open in a night, which a var's first value can't save.
+task save_first_night { save_night() }
+
+fn save_night() {
+  if edit @place is :night(visit) { visit.save() }
 }
 
 // Opens a stall of the night whose closing card is on show.
@@ -390,7 +394,6 @@ task end_won_go {
   if @is_shown or not @is_round or not @game.is_won() { return }
   forget_go()
   record_win(@round, @game)
-  backup.refresh()
 }
 
 fn forget_go() {
@@ -464,7 +467,7 @@ pub fn record_win(won: Round, finished: Game) {
   proved require finished.is_won()
   proved require not @is_shown and @place is :round
 
-  @saved_scores.change(it => it.record(won, finished.tosses))
+  scores.record(won, finished.tosses)
 }
 
 fn play_back(hoop: Hoop, flight: Flight) {

@@ -3,6 +3,7 @@ import icons { Icon }
 import ./dealer { Round, last_round }
 import ./play
 import ./prize_art { PrizeIcon }
+import ./scores
 
 const row_size = 9
 
@@ -34,7 +35,7 @@ pub view RoundPicker() {
       <Icon name={icons.chevron_left}/>
     </button>
     for round in @first..@first + row_size {
-      prize = play.scores.prize(round)
+      prize = scores.best.prize(round)
       <button
         class="round"
         aria-label={
