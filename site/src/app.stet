@@ -4,11 +4,13 @@ import ./backup
 import ./controls { Controls }
 import ./fair { Fair }
 import ./finish { Card }
+import ./free_play { FreePlay }
 import ./go { Go }
 import ./help { Help }
 import ./keys
 import ./night_bar { NightBar }
 import ./plan { Plan }
+import ./place
 import ./play
 import ./rounds { RoundPicker }
 import ./saves
@@ -40,35 +42,37 @@ claim never uses Storage.set except [
   backup.refresh,
 ]
 
-// A go is saved only by `keep`, which does that only in a numbered round.
-claim never uses kept_goes.save except [play.keep]
+// A go is saved only by `keep` and forgotten only by `end`, which do that only for a numbered
+// round.
+claim never uses kept_goes.save except [FreePlay.keep]
+claim never uses kept_goes.forget except [FreePlay.end]
 
-// Practicing a stall saves nothing. Like `keep`, each of these acts only from a round or the night,
-// or on the way into the night.
-claim never uses kept_goes.forget except [play.forget_go]
-claim never uses Fair.press except [play.press_at_fair]
-claim never uses Fair.catch_up except [play.press_at_fair, play.catch_up]
-claim never uses Fair.save except [play.press_at_fair, play.catch_up, play.save_night]
-claim never uses Fair.open except [play.place_at, play.open_night]
+// These act only on the go or the night that the player is in. So a night saves no go, a round
+// saves no night, and practicing a stall saves nothing.
+claim never uses FreePlay.keep except [place.press, place.start_over]
+claim never uses FreePlay.end except [place.end_go]
+claim never uses Fair.press except [place.press]
+claim never uses Fair.catch_up except [place.press, place.catch_up]
+claim never uses Fair.save except [place.press, place.catch_up, place.save_night]
+claim never uses Fair.open except [place.opened]
 
 // The stallholder's tosses never enter the player's go.
-claim never uses Go.toss except [play.toss]
+claim never uses Go.toss except [play.toss, play.hint, play.choose, play.keep_aim, play.move_on]
+claim before Go.toss(_, _) { play.toss called }
 
 // Only a toss that's being watched makes a sound, so picking up a go makes none.
 claim never uses sound.tone except [play.toss, play.show_answer]
 
 view Page() {
-  <main class="dark" class.night={play.is_night} on.keydown={keys.press(event)}>
+  <main class="dark" class.night={place.is_night} on.keydown={keys.press(event)}>
     <Header/>
-    if play.landed_fair is some(fair) and play.purse is some(purse) {
-      <NightBar fair={fair} purse={purse}/>
-    }
+    if place.fair is some(fair) { <NightBar fair={fair}/> }
     <div class="stage">
       <Stall/>
       if play.has_card { <Card/> }
     </div>
     <div class="notes">
-      if play.is_unkept {
+      if place.fair?.is_kept == false {
         <p class="unkept" role="alert">"This browser won't save, so this night can't be kept."</p>
       }
       <p class="message" role="status">{play.message}</p>
@@ -86,12 +90,12 @@ view Header() {
   var shows_help = false
 
   <header>
-    if play.practiced is some(name) {
+    if place.name is :practice(name) {
       <h1 class="practice">"Practice: night {name.night}, stall {name.stall}"</h1>
     } else {
       <h1>"Three Rings, Nine Bottles"</h1>
     }
-    <button class="to-night" aria-current={play.is_night} on.click={play.open_night()}>
+    <button class="to-night" aria-current={place.is_night} on.click={play.open_night()}>
       "Night at the fair"
     </button>
     <RoundPicker/>
@@ -111,7 +115,7 @@ view Header() {
 view Extras() {
   <div class="extras">
     <button aria-disabled={not play.can_hint} on.click={play.hint()}>"Hint (+1 toss)"</button>
-    if play.is_night {
+    if place.is_night {
       <button aria-disabled={not play.can_toss} on.click={play.ask_to_walk_on()}>"Walk on"</button>
     } else {
       <button aria-disabled={play.show_answer.running} on.click={play.show_answer()}>

@@ -1,10 +1,9 @@
 // The night that's under way and the best one so far, as the browser keeps them for all its tabs.
-import ./aim { Aim }
 import ./dealer { NightNumber }
 import ./diary { Diary, impossible_nights }
-import ./hoops { Hoop }
-import ./night { Move, Night }
+import ./night { Night }
 import ./outcome { Outcome, better }
+import ./press { Press }
 import ./saves
 
 // Each has its own save, so that damage to the night harms neither of the others.
@@ -15,8 +14,6 @@ const best_save = "best"
 spec fn is_own(key: Str) -> Bool {
   key == "fair/night" or key == "fair/begun" or key == "fair/best"
 }
-
-pub type Press = move(Move) | aim(Hoop, Aim) | pick(Hoop) | next_night
 
 pub type Fair {
   pub readonly night: Night,

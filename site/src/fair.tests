@@ -1,6 +1,8 @@
 // Keeping a night.
 import test_tabs { css, role, wait }
+import ./aim { Aim }
 import ./dealer { deal }
+import ./hoops { Hoop }
 import ./player {
   closing_card, hoops_down, launch, marked, message, night_bar, open_night, open_page, play_night,
   press_and_wait, purse, set_aim, stall_deal, tally, toss, toss_well, wild_aim,

@@ -5,6 +5,7 @@ import ./fair { Fair }
 import ./hoops { Hoop }
 import ./night { Night }
 import ./pause
+import ./place
 import ./play
 import ./prize_art { PrizeIcon }
 import ./prizes { prize_for }
@@ -12,7 +13,7 @@ import ./words
 
 pub view Card() {
   if play.is_won and not play.is_shown { <Confetti/> }
-  if play.landed_fair is some(fair) and fair.night.is_over() {
+  if play.is_night_over and place.fair is some(fair) {
     <Closing key={fair.night.number} fair={fair}/>
   } else if play.is_shown {
     <Shown/>
@@ -29,18 +30,22 @@ view Finish() {
     <div class="words">
       <h2>"All nine!"</h2>
       <p>"{play.game.tosses} tosses win the {@prize.title}."</p>
-      if play.is_night { <p>"It's worth {words.tickets(@prize.tickets)}."</p> }
+      if place.is_night { <p>"It's worth {words.tickets(@prize.tickets)}."</p> }
     </div>
-    if play.is_night {
-      <CardButton class="primary" autofocus on.press={play.next_stall()}>"Next stall"</CardButton>
-    } else if play.practiced is not none {
-      <CardButton class="primary" autofocus on.press={play.open_night()}>
-        "Back to the fair"
-      </CardButton>
-    } else if Round.of(play.round + 1) is some(next) {
-      <CardButton class="primary" autofocus on.press={play.open_round(next)}>
-        "Next round"
-      </CardButton>
+    match place.name {
+      :night => {
+        <CardButton class="primary" autofocus on.press={play.next_stall()}>"Next stall"</CardButton>
+      }
+      :practice(_) => {
+        <CardButton class="primary" autofocus on.press={play.open_night()}>
+          "Back to the fair"
+        </CardButton>
+      }
+      :round(round) => if Round.of(round + 1) is some(next) {
+        <CardButton class="primary" autofocus on.press={play.open_round(next)}>
+          "Next round"
+        </CardButton>
+      }
     }
   </section>
 }

@@ -1,20 +1,19 @@
-// The round or the stall that's being played, and the hoop that's in the air.
-import router
+// What's on show of the round or the stall that's being played, and the hoop that's in the air.
 import storage
 import tab
 import widgets/dialog
+import ./address { Address, PlaceName, place_at }
 import ./aim { Aim }
 import ./backup
-import ./dealer { Round, StallNumber, deal }
-import ./fair { Fair, Press, has_ended }
+import ./dealer { Round, StallNumber }
 import ./flight { Flight, Pose, fly }
 import ./game { Game }
-import ./go { Go }
 import ./hoops { Hoop }
-import ./kept_goes
-import ./night { Night }
 import ./pause
+import ./place { Missed }
+import ./press { Press }
 import ./prizes { Prize, prizes_between }
+import ./saves { Folder }
 import ./scores
 import ./sound
 import ./stall_name { StallName }
@@ -22,38 +21,12 @@ import ./words
 
 pub data Airborne { hoop: Hoop, pose: Pose }
 
-data Address { round: Text?, stall: Text?, is_night: Bool }
-
 // The address that the page was opened at, until the player goes elsewhere.
-var first_address: Address? = current_address()
+var first_address: Address? = Address.current()
 
-pub var round = round_at(current_address())
-
-// The player is in the numbered round, or in the night, or is practicing a stall of a past night.
-type Place = round | night(Fair) | practice(StallName)
-
-var place = place_at(current_address())
-pub live is_round = @place is :round
-pub live practiced: StallName? = if @place is :practice(stall) { stall } else { none }
-
-// The night, while the player is in it. It's set aside while they're elsewhere.
-live fair: Fair? = if @place is :night(visit) { visit } else { none }
-var fair_set_aside: Fair? = none
-pub live is_night = @fair is not none
-pub live is_unkept = @fair?.is_kept == false
-
-// The night on show waits for a toss that's in the air, so that nothing gives its landing away.
-var fair_before_toss: Fair? = none
-pub live landed_fair = if @is_night and @airborne is not none { @fair_before_toss } else { @fair }
-
-pub var dealt = @fair?.night.dealt else @practiced?.deal() else deal(@round)
-
-// The player's own go, in which a toss is over as soon as it's made. The vars below are what's on
-// show, which lags behind while a hoop is in the air, and may be the stallholder's.
-var go = if @is_round { kept_goes.load(@round) } else { Go() }
-
-pub var game = @fair?.night.game else @go.game(@dealt)
-pub var chosen = @fair?.night.chosen else @go.chosen
+// These lag behind the place while a hoop is in the air, and may be the stallholder's.
+pub var game = place.game()
+pub var chosen = place.chosen
 pub var airborne: Airborne? = none
 
 // This tells a go that's been set out again from the same one that was on show before.
@@ -61,26 +34,20 @@ var times_set_out = 0
 
 // The stallholder has taken over this go, so it can't win a prize, and the sliders show their aim.
 pub var is_shown = false
-pub var message: Text = first_message(current_address())
+pub var message: Text = first_message(Address.current())
 
 // A finger may turn out to be scrolling, so until it lifts its aims are shown, but not kept.
 var tried_aims: [Aim?; 3] = [none; 3]
 
-live own_aim = @tried_aims[Int(@chosen)] else (@fair?.night.aims else @go.aims)[Int(@chosen)]
-pub live aim = if @is_shown { @dealt.aims[Int(@chosen)] } else { @own_aim }
+live own_aim = @tried_aims[Int(@chosen)] else place.aims[Int(@chosen)]
+pub live aim = if @is_shown { place.dealt.aims[Int(@chosen)] } else { @own_aim }
 pub live is_won = @game.is_won()
-pub live has_card = @is_won or (@landed_fair is some(fair) and fair.night.is_over())
+pub live is_night_over = @airborne is none and place.fair?.night.is_over() == true
+pub live has_card = @is_won or @is_night_over
 pub live can_toss = @airborne is none and not @has_card and not @is_shown
 
-pub live can_hint = @can_toss
-  and (if @fair is some(fair) {
-    fair.night.allows(:hint(@chosen))
-  } else {
-    @game.has_hint_to_sell(@chosen)
-  })
-
-// A toss comes out of the purse as it leaves the hand.
-pub live purse: Int? = @fair?.night.purse
+pub live can_hint =
+  @can_toss and (place.fair?.night.allows(:hint(@chosen)) else @game.has_hint_to_sell(@chosen))
 
 // A hoop in the air has been counted already, and may yet land well.
 live best_finish = @game.best_finish() - (if @airborne is none { 0 } else { 1 })
@@ -88,58 +55,23 @@ live best_finish = @game.best_finish() - (if @airborne is none { 0 } else { 1 })
 pub live prizes_within_reach: List<Prize> = if @is_shown {
   []
 } else {
-  prizes_between(@best_finish, @fair?.night.most_tosses())
+  prizes_between(@best_finish, place.fair?.night.most_tosses())
 }
 
 // The game is always of the round that was dealt, and a hoop is never both in the air and down.
-tested claim @game.puzzle == @dealt.puzzle
+tested claim @game.puzzle == place.dealt.puzzle
 tested claim if @airborne is some(flying) { @game.lying.spot(flying.hoop) is none }
 
 // The hoop that's drawn in the air is the one that the game has counted, and is waiting for.
 tested claim @airborne?.hoop == @game.in_air
 
 // Between the player's tosses, coming back would show just what's on show now.
-tested claim if @airborne is none and not @is_shown and not @is_night {
-  @game == @go.game(@dealt) and @chosen == @go.chosen
-}
-
-tested claim if @airborne is none and @fair is some(fair) {
-  @game == fair.night.game and @chosen == fair.night.chosen
-}
-
-fn current_address() -> Address {
-  Address {
-    round: router.query("round"),
-    stall: router.query("stall"),
-    is_night: router.query("night") is not none,
-  }
-}
-
-fn Address.named_round(self) -> Round? {
-  if @stall is not none { return none }
-  Round.of(try (try @round).to_int())
-}
-
-fn round_at(address: Address) -> Round {
-  address.named_round() else Round.of(scores.best.first_unwon()) else 1
-}
-
-fn place_at(address: Address) -> Place {
-  claim if Fair.open called { result is :night(_) }
-
-  // An address opens a stall only if its night has ended.
-  claim if result is :practice(stall) { has_ended(stall.night) returned true }
-
-  if address.stall is some(asked) {
-    stall = StallName.from_text(asked) else return :round
-    return if has_ended(stall.night) { :practice(stall) } else { :round }
-  }
-
-  if address.is_night { :night(Fair.open()) } else { :round }
+tested claim if @airborne is none and not @is_shown {
+  @game == place.game() and @chosen == place.chosen
 }
 
 fn first_message(address: Address) -> Text {
-  if @is_round and address.stall is some(asked) {
+  if place.name is :round(_) and address.stall is some(asked) {
     "{words.refusal(StallName.from_text(asked))} {welcome()}"
   } else {
     welcome()
@@ -149,76 +81,40 @@ fn first_message(address: Address) -> Text {
 // Opens the page afresh, from what the browser keeps now.
 fn open_again(address: Address) {
   scores.read_again()
-  match place_at(address) {
-    :round => open_round(round_at(address))
-    :practice(name) => open_practice(name)
-    :night(visit) => {
-      leave_for(:night(visit))
-      save_night()
-      set_out_night()
-    }
-  }
-
-  @fair_set_aside = none
+  place.open_afresh(place_at(address))
+  arrive()
   @message = first_message(address)
 }
 
 task recover_from_force_quit {
-  if await backup.restore() { open_again(@first_address else current_address()) }
+  if await backup.restore() { open_again(@first_address else Address.current()) }
 }
 
-fn leave_for(take next: Place) {
+fn arrive() {
   show_answer.stop()
   @first_address = none
-  if @place is :night(visit) { @fair_set_aside = visit }
-  @place = next
+  set_out()
 }
 
-pub fn open_round(number: Round) {
-  leave_for(:round)
-  @round = number
-  @dealt = deal(number)
-  @go = kept_goes.load(number)
-  set_out(@go.game(@dealt), @go.chosen)
+fn go_to(name: PlaceName) {
+  place.go_to(name)
+  arrive()
 }
+
+pub fn open_round(round: Round) { go_to(:round(round)) }
 
 pub fn open_night() {
-  if @is_night {
-    _ = catch_up()
-    return
-  }
-
-  if @fair_set_aside.take() is some(visit) {
-    leave_for(:night(visit))
-    _ = catch_up()
-  } else {
-    leave_for(:night(Fair.open()))
-    save_night()
-  }
-
-  set_out_night()
-}
-
-// The page may open in a night, which a var's first value can't save.
-task save_first_night { save_night() }
-
-fn save_night() {
-  if edit @place is :night(visit) { visit.save() }
+  if place.is_night { _ = catch_up() } else { go_to(:night) }
 }
 
 // Opens a stall of the night whose closing card is on show.
 pub fn practice(stall: StallNumber) {
   if catch_up() { return }
-  night = @fair?.night else panic("the player is in a night")
-  if not night.is_over() { panic("a night's stalls are practiced only once it's over") }
-  open_practice(StallName { night: night.number, stall })
-}
-
-fn open_practice(name: StallName) {
-  leave_for(:practice(name))
-  @dealt = name.deal()
-  @go = Go()
-  set_out(@go.game(@dealt), @go.chosen)
+  if place.fair is some(fair) and fair.night.is_over() {
+    go_to(:practice(StallName { night: fair.night.number, stall }))
+  } else {
+    panic("a night's stalls are practiced only once it's over")
+  }
 }
 
 pub fn start_over() {
@@ -226,75 +122,55 @@ pub fn start_over() {
   clear_floor()
 }
 
-// The aims are kept, so that what was learned from one go isn't lost to the next.
 fn clear_floor() {
-  fresh = Go(aims: @go.aims)
-  set_out(fresh.game(@dealt), fresh.chosen)
-  keep(fresh)
+  place.start_over()
+  set_out()
 }
 
-fn set_out_night() {
-  night = @fair?.night else panic("the player is in a night")
-  @dealt = night.dealt
-  set_out(night.game, night.chosen)
-}
-
-fn set_out(take resumed: Game, pick: Hoop) {
+fn set_out() {
   toss.stop()
   ask_to_walk_on.stop()
   @is_shown = false
   @airborne = none
   drop_tried_aims()
-  @game = resumed
-  @chosen = pick
+  @game = place.game()
+  @chosen = place.chosen
   @message = welcome()
   @times_set_out += 1
 }
 
 fn welcome() -> Text {
-  if @fair is some(fair) {
+  if place.fair is some(fair) {
     words.night_welcome(fair.night)
   } else {
-    words.welcome(@game, @dealt.breeze)
+    words.welcome(@game, place.dealt.breeze)
   }
 }
 
-// Only a change is saved, since another tab may have a later go. The controls still move behind the
-// result card, but that go is over.
-fn keep(take changed: Go) {
-  claim if kept_goes.save called { old @place is :round }
-
-  if @is_night { panic("a night never changes a round's go") }
-  if @is_round and changed != @go and not @is_won { kept_goes.save(@round, changed) }
-  @go = changed
-}
-
 // Gives false if the picture was out of date, and then only brings it up to date.
-fn press_at_fair(press: Press) -> Bool {
-  :night(visit) = edit @place else panic("the player is in a night")
-  shown = visit.night
-  if visit.press(press) { return true }
-  show_changes_since(shown)
-  false
+fn make(press: Press) -> Bool {
+  missed = place.press(press)
+  show(missed)
+  missed == :nothing
 }
 
 // Gives true if the picture was out of date.
 fn catch_up() -> Bool {
-  :night(visit) = edit @place else return false
-  shown = visit.night
-  if not visit.catch_up() { return false }
-  show_changes_since(shown)
-  true
+  missed = place.catch_up()
+  show(missed)
+  missed != :nothing
 }
 
 // Another tab's aiming doesn't cut short a toss or a question here, but its moves do.
-fn show_changes_since(shown: Night) {
-  night = @fair?.night else panic("the player is in a night")
-  if night.number != shown.number or night.moves != shown.moves { return set_out_night() }
-  if @airborne is none { @chosen = night.chosen }
+fn show(missed: Missed) {
+  match missed {
+    :nothing => {}
+    :aiming => if @airborne is none { @chosen = place.chosen }
+    :moves => set_out()
+  }
 }
 
-live other_tabs = storage.watch("fair/", on.outside_change: { _ = catch_up() })
+live other_tabs = storage.watch(Folder.fair.prefix, on.outside_change: { _ = catch_up() })
 
 // A tab that the browser has put to sleep hears nothing.
 task catch_up_when_seen {
@@ -308,40 +184,21 @@ task pick_up_go_on_return {
   loop {
     await Window.wait_for(["pagehide"])
     await Window.wait_for(["pageshow"])
-    if @is_round { open_round(@round) }
+    if place.name is :round(round) { open_round(round) }
   }
 }
 
 task keep_place_in_address {
-  restart on @round, @is_night, @practiced
+  restart on place.name
 
-  match @place {
-    :round => router.replace("?round={@round}")
-    :night(_) => router.replace("?night")
-    :practice(stall) => router.replace("?stall={stall.text()}")
-  }
-}
-
-pub fn choose(hoop: Hoop) {
-  @chosen = hoop
-  if @fair is some(fair) {
-    _ = press_at_fair(
-      :pick(if @game.in_air == hoop { fair.night.game.hoop_after(hoop) } else { hoop })
-    )
-  } else if not @is_shown {
-    keep_with_pick(@go, @game.in_air)
-  }
+  address.point_to(place.name)
 }
 
 // A hoop that lands well gives way to the next, but a player who has picked up another keeps it.
-fn keep_with_pick(take changed: Go, in_air: Hoop?) {
-  changed.chosen = if in_air == @chosen {
-    changed.game(@dealt).hoop_after(@chosen)
-  } else {
-    @chosen
-  }
-
-  keep(changed)
+pub fn choose(hoop: Hoop) {
+  @chosen = hoop
+  if @is_shown { return }
+  _ = make(:pick(if @game.in_air == hoop { place.game().hoop_after(hoop) } else { hoop }))
 }
 
 pub fn set_aim(new_aim: Aim, may_scroll: Bool = false) {
@@ -359,31 +216,15 @@ pub fn drop_tried_aims() { @tried_aims = [none; 3] }
 
 fn keep_aim(hoop: Hoop, new_aim: Aim) {
   @tried_aims[Int(hoop)] = none
-  if @is_night {
-    _ = press_at_fair(:aim(hoop, new_aim))
-  } else {
-    var changed = @go
-    changed.aims[Int(hoop)] = new_aim
-    keep(changed)
-  }
+  _ = make(:aim(hoop, new_aim))
 }
 
 pub action toss() {
   skip if running
 
-  if not @can_toss { return }
-  if @is_night {
-    @fair_before_toss = @fair
-    if not press_at_fair(:move(:toss(@chosen, @aim))) { return }
-  } else {
-    var changed = @go
-    changed.aims[Int(@chosen)] = @aim
-    changed.toss(@chosen)
-    keep_with_pick(changed, @chosen)
-  }
-
+  if not @can_toss or not make(:move(:toss(@chosen, @aim))) { return }
   await throw(@chosen, @aim)
-  @chosen = @fair?.night.chosen else @go.chosen
+  @chosen = place.chosen
 }
 
 // A won go ends once its card can be seen, whether it was won just now or picked up already won.
@@ -391,27 +232,14 @@ task end_won_go {
   run while tab.visible
   restart on @times_set_out, @is_won
 
-  if @is_shown or not @is_round or not @game.is_won() { return }
-  forget_go()
-  record_win(@round, @game)
-}
-
-fn forget_go() {
-  proved require @place is :round
-
-  kept_goes.forget(@round, @go)
+  if @is_shown or not @game.is_won() { return }
+  :round(round) = place.name else return
+  place.end_go()
+  record_win(round, @game)
 }
 
 pub fn hint() {
-  if not @can_hint { return }
-  if @is_night {
-    if not press_at_fair(:move(:hint(@chosen))) { return }
-  } else {
-    var changed = @go
-    changed.buy_hint(@chosen)
-    keep(changed)
-  }
-
+  if not @can_hint or not make(:move(:hint(@chosen))) { return }
   @game.buy_hint(@chosen)
   @message = "The band shows where the stallholder's {@chosen.name} hoop lay. That cost a toss."
 }
@@ -436,7 +264,7 @@ pub fn next_stall() { move_on(:move(:next_stall)) }
 pub fn next_night() { move_on(:next_night) }
 
 fn move_on(press: Press) {
-  if press_at_fair(press) { set_out_night() }
+  if make(press) { set_out() }
 }
 
 // Plays the three tosses that the labels were dealt from.
@@ -447,13 +275,13 @@ pub action show_answer() {
   @is_shown = true
   for hoop in Hoop.all {
     @chosen = hoop
-    await throw(hoop, @dealt.aims[Int(hoop)])
+    await throw(hoop, place.dealt.aims[Int(hoop)])
     await sleep(400ms)
   }
 }
 
 fn throw(hoop: Hoop, thrown: Aim) {
-  flight = fly(thrown, @dealt.breeze, @game.puzzle.spots())
+  flight = fly(thrown, place.dealt.breeze, @game.puzzle.spots())
   sound.wake()
   @game.launch(hoop)
   @message = "{hoop.title} is in the air…"
@@ -465,7 +293,7 @@ fn throw(hoop: Hoop, thrown: Aim) {
 
 pub fn record_win(won: Round, finished: Game) {
   proved require finished.is_won()
-  proved require not @is_shown and @place is :round
+  proved require not @is_shown and place.name == :round(won)
 
   scores.record(won, finished.tosses)
 }

@@ -1,6 +1,7 @@
 // The row of rounds to choose from, nine at a time.
 import icons { Icon }
 import ./dealer { Round, last_round }
+import ./place
 import ./play
 import ./prize_art { PrizeIcon }
 import ./scores
@@ -9,16 +10,16 @@ const row_size = 9
 
 fn first_in_row(round: Round) -> Int { (round - 1) / row_size * row_size + 1 }
 
-fn is_open(round: Int) -> Bool { round == play.round and play.is_round }
+fn is_open(round: Int) -> Bool { place.name is :round(open) and open == round }
 
 pub view RoundPicker() {
   // Turning the row opens no round, so the go stays in view.
-  var first = first_in_row(play.round)
+  var first = first_in_row(place.latest_round)
 
   task follow_round {
-    restart on play.round
+    restart on place.latest_round
 
-    @first = first_in_row(play.round)
+    @first = first_in_row(place.latest_round)
   }
 
   fn go_to(number: Int) {

@@ -4,6 +4,7 @@ import ./aiming { AimingPicture }
 import ./bottle_art { BottleFoot, LabelThroughGlass, StandingBottle, covers_dots }
 import ./flight { Pose }
 import ./hoop_art { ArcDots, ChalkRing, Hints, HoopShadow, HoopSlice, LyingHoops }
+import ./place
 import ./play { Airborne }
 import ./prize_art { PrizeShelf }
 import ./regions { Regions }
@@ -25,9 +26,9 @@ pub view Stall() {
   <AimingPicture
     camera={:front}
     id="stall"
-    aria-label="The stall. {breeze_words(play.dealt.breeze)}."
+    aria-label="The stall. {breeze_words(place.dealt.breeze)}."
   >
-    <Booth is_night={play.is_night}/>
+    <Booth is_night={place.is_night}/>
     if not play.is_won { <PrizeShelf within_reach={play.prizes_within_reach}/> }
     <Regions camera={:front} game={play.game}/>
     <Hints camera={:front} game={play.game}/>
@@ -40,7 +41,7 @@ pub view Stall() {
     }
     if play.airborne is some(airborne) { <HoopShadow camera={:front} pose={airborne.pose}/> }
     <Counter/>
-    <Windsock breeze={play.dealt.breeze}/>
+    <Windsock breeze={place.dealt.breeze}/>
     <Scoreboard game={play.game}/>
     <BottlesAndHoop/>
     if play.can_toss { <ArcDots hoop={play.chosen} aim={play.aim}/> }

@@ -1,0 +1,111 @@
+// Where the player is, and what they've done there. This is the true go or night, in which a toss
+// is over as soon as it's made. A press is the same to the rest of the page, whichever it's made
+// in.
+import ./address { Address, PlaceName, place_at, round_at }
+import ./fair { Fair }
+import ./free_play { FreePlay }
+import ./game { Game }
+import ./night { Night }
+import ./press { Press }
+
+type Place = free(FreePlay) | night(Fair)
+
+var place = opened(place_at(Address.current()))
+
+// The night waits here only while the player is elsewhere, since the browser may not have kept it.
+var night_set_aside: Fair? = none
+
+// The row of rounds stays at this one while the player is at a stall.
+pub var latest_round = round_at(Address.current())
+
+pub live name: PlaceName = if @place is :free(free) { free.name } else { :night }
+pub live is_night = @name is :night
+pub live fair: Fair? = if @place is :night(fair) { fair } else { none }
+
+pub live (dealt, aims, chosen) = match @place {
+  :free(free) => (free.dealt, free.go.aims, free.go.chosen)
+  :night(fair) => (fair.night.dealt, fair.night.aims, fair.night.chosen)
+}
+
+// A go works this out by flying its hoops again, so it's too slow to follow a drag.
+pub fn game() -> Game {
+  match @place {
+    :free(free) => free.game()
+    :night(fair) => fair.night.game
+  }
+}
+
+fn opened(name: PlaceName) -> Place {
+  match name {
+    :round(round) => :free(FreePlay.at_round(round))
+    :practice(stall) => :free(FreePlay.at_stall(stall))
+    :night => :night(Fair.open())
+  }
+}
+
+pub fn go_to(name: PlaceName) {
+  known = @fair else @night_set_aside
+  if name is :night and known is some(fair) {
+    @place = :night(fair)
+    @night_set_aside = none
+    _ = catch_up()
+  } else {
+    open_afresh(name)
+    @night_set_aside = known
+  }
+}
+
+// Goes by what the browser keeps now, and forgets any night that this tab had.
+pub fn open_afresh(name: PlaceName) {
+  @place = opened(name)
+  @night_set_aside = none
+  if name is :round(round) { @latest_round = round }
+  save_night()
+}
+
+// The page may open in a night, which a var's first value can't save.
+task save_first_night { save_night() }
+
+fn save_night() {
+  if edit @place is :night(fair) { fair.save() }
+}
+
+// What other tabs had done in the night that this one didn't know of.
+pub type Missed = nothing | aiming | moves
+
+fn missed_between(known: Night, found: Night) -> Missed {
+  if found.number == known.number and found.moves == known.moves { :aiming } else { :moves }
+}
+
+// If this tab has missed anything, the press only catches up.
+pub fn press(press: Press) -> Missed {
+  match edit @place {
+    :free(free) => free.press(press)
+    :night(fair) => {
+      known = fair.night
+      if not fair.press(press) { return missed_between(known, fair.night) }
+    }
+  }
+
+  :nothing
+}
+
+pub fn catch_up() -> Missed {
+  if edit @place is :night(fair) {
+    known = fair.night
+    if fair.catch_up() { return missed_between(known, fair.night) }
+  }
+
+  :nothing
+}
+
+pub fn start_over() {
+  :free(free) = edit @place else panic("a night's stall never starts over")
+  free.start_over()
+}
+
+pub fn end_go() {
+  proved require @name is :round(_)
+
+  if edit @place is :free(free) { free.end() }
+}
