@@ -2,6 +2,7 @@
 import ./camera { Camera }
 import ./hoops { Hoop }
 import ./play
+import ./stage
 
 data Drag { pointer: Int, hoop: Hoop }
 
@@ -12,12 +13,12 @@ pub view AimingPicture(camera: Camera, children: view(), ...svg) {
   var drag: Drag? = none
 
   fn is_dragging(event: PointerEvent) -> Bool {
-    @drag is some(drag) and drag.pointer == event.id and drag.hoop == play.chosen
+    @drag is some(drag) and drag.pointer == event.id and drag.hoop == stage.chosen
   }
 
   fn begin(event: PointerEvent) {
     if event.button != 0 or not play.can_toss { return }
-    @drag = Drag { pointer: event.id, hoop: play.chosen }
+    @drag = Drag { pointer: event.id, hoop: stage.chosen }
     follow(event)
   }
 

@@ -1,23 +1,27 @@
 import icons { Icon }
 import widgets/dialog
 import ./backup
+import ./catching_up  // It has only tasks, which start with the page.
 import ./controls { Controls }
 import ./fair { Fair }
 import ./finish { Card }
 import ./free_play { FreePlay }
 import ./go { Go }
 import ./help { Help }
+import ./kept_goes
 import ./keys
 import ./night_bar { NightBar }
-import ./plan { Plan }
 import ./place
+import ./plan { Plan }
 import ./play
 import ./rounds { RoundPicker }
 import ./saves
 import ./scores
 import ./sound
+import ./stage
 import ./stall { Stall }
-import ./kept_goes
+import ./stallholder
+import ./travel
 
 // Whatever a handler does, a score is saved only by `record_win`, which needs a game that's won.
 // The backup only copies saves, and puts them back.
@@ -61,7 +65,7 @@ claim never uses Go.toss except [play.toss, play.hint, play.choose, play.keep_ai
 claim before Go.toss(_, _) { play.toss called }
 
 // Only a toss that's being watched makes a sound, so picking up a go makes none.
-claim never uses sound.tone except [play.toss, play.show_answer]
+claim never uses sound.tone except [play.toss, stallholder.show_answer]
 
 view Page() {
   <main class="dark" class.night={place.is_night} on.keydown={keys.press(event)}>
@@ -69,13 +73,13 @@ view Page() {
     if place.fair is some(fair) { <NightBar fair={fair}/> }
     <div class="stage">
       <Stall/>
-      if play.has_card { <Card/> }
+      if stage.has_card { <Card/> }
     </div>
     <div class="notes">
       if place.fair?.is_kept == false {
         <p class="unkept" role="alert">"This browser won't save, so this night can't be kept."</p>
       }
-      <p class="message" role="status">{play.message}</p>
+      <p class="message" role="status">{stage.message}</p>
     </div>
     <aside>
       <Plan/>
@@ -95,7 +99,7 @@ view Header() {
     } else {
       <h1>"Three Rings, Nine Bottles"</h1>
     }
-    <button class="to-night" aria-current={place.is_night} on.click={play.open_night()}>
+    <button class="to-night" aria-current={place.is_night} on.click={travel.open_night()}>
       "Night at the fair"
     </button>
     <RoundPicker/>
@@ -118,7 +122,7 @@ view Extras() {
     if place.is_night {
       <button aria-disabled={not play.can_toss} on.click={play.ask_to_walk_on()}>"Walk on"</button>
     } else {
-      <button aria-disabled={play.show_answer.running} on.click={play.show_answer()}>
+      <button aria-disabled={stallholder.show_answer.running} on.click={play.show_me()}>
         "Show me"
       </button>
       <button on.click={play.start_over()}>"Start over"</button>

@@ -5,6 +5,7 @@ import ./aiming { may_scroll }
 import ./hoops { Hoop }
 import ./pause
 import ./play
+import ./stage
 import ./words { direction_words }
 
 // A slider moves as soon as a finger is on it, before it's known whether that will scroll.
@@ -13,7 +14,7 @@ var is_touched = false
 fn set_aim(aim: Aim) { play.set_aim(aim, may_scroll: @is_touched) }
 
 pub view Controls() {
-  <section class="controls hoop-{play.chosen.name}" aria-label="Your toss">
+  <section class="controls hoop-{stage.chosen.name}" aria-label="Your toss">
     <div class="rack" role="group" aria-label="Hoop">
       for hoop in Hoop.all { <HoopButton hoop={hoop}/> }
     </div>
@@ -43,8 +44,8 @@ pub view Controls() {
     />
     // This isn't `disabled` during a toss, since it would lose the keyboard's focus each time.
     <button id="toss" aria-disabled={not play.can_toss} on.click={play.toss()}>
-      "Toss {play.chosen.name}"
-      if play.game.lying.spot(play.chosen) is not none { " again" }
+      "Toss {stage.chosen.name}"
+      if stage.game.lying.spot(stage.chosen) is not none { " again" }
     </button>
   </section>
 }
@@ -53,13 +54,13 @@ view HoopButton(hoop: Hoop) {
   <button
     class="hoop-{hoop.name}"
     aria-label="{hoop.title} hoop"
-    aria-pressed={play.chosen == hoop}
+    aria-pressed={stage.chosen == hoop}
     on.click={play.choose(hoop)}
   >
     <span class="ring">
-      if play.game.is_placed_well(hoop) {
+      if stage.game.is_placed_well(hoop) {
         <Icon class="right" name={icons.check}/>
-      } else if play.game.lying.spot(hoop) is not none {
+      } else if stage.game.lying.spot(hoop) is not none {
         <Icon class="wrong" name={icons.x}/>
       }
     </span>

@@ -9,13 +9,16 @@ import ./place
 import ./play
 import ./prize_art { PrizeIcon }
 import ./prizes { prize_for }
+import ./stage
+import ./stallholder
+import ./travel
 import ./words
 
 pub view Card() {
-  if play.is_won and not play.is_shown { <Confetti/> }
-  if play.is_night_over and place.fair is some(fair) {
+  if stage.is_won and not stallholder.has_taken_over { <Confetti/> }
+  if stage.is_night_over and place.fair is some(fair) {
     <Closing key={fair.night.number} fair={fair}/>
-  } else if play.is_shown {
+  } else if stallholder.has_taken_over {
     <Shown/>
   } else {
     <Finish/>
@@ -23,13 +26,13 @@ pub view Card() {
 }
 
 view Finish() {
-  live prize = prize_for(play.game.tosses)
+  live prize = prize_for(stage.game.tosses)
 
   <section class="finish" aria-label="Result">
     <PrizeIcon class="prize" prize={@prize}/>
     <div class="words">
       <h2>"All nine!"</h2>
-      <p>"{play.game.tosses} tosses win the {@prize.title}."</p>
+      <p>"{stage.game.tosses} tosses win the {@prize.title}."</p>
       if place.is_night { <p>"It's worth {words.tickets(@prize.tickets)}."</p> }
     </div>
     match place.name {
@@ -37,12 +40,12 @@ view Finish() {
         <CardButton class="primary" autofocus on.press={play.next_stall()}>"Next stall"</CardButton>
       }
       :practice(_) => {
-        <CardButton class="primary" autofocus on.press={play.open_night()}>
+        <CardButton class="primary" autofocus on.press={travel.open_night()}>
           "Back to the fair"
         </CardButton>
       }
       :round(round) => if Round.of(round + 1) is some(next) {
-        <CardButton class="primary" autofocus on.press={play.open_round(next)}>
+        <CardButton class="primary" autofocus on.press={travel.open_round(next)}>
           "Next round"
         </CardButton>
       }
@@ -79,7 +82,7 @@ view StallButton(night: Night, stall: StallNumber) {
   live prize = night.prizes.get(stall - 1) else none
   live result = @prize?.title else (if stall > night.stall { "not reached" } else { "no prize" })
 
-  <CardButton aria-label="Practice stall {stall}, {@result}" on.press={play.practice(stall)}>
+  <CardButton aria-label="Practice stall {stall}, {@result}" on.press={travel.practice(stall)}>
     if @prize is some(prize) {
       <PrizeIcon class="prize" prize={prize}/>
     } else {

@@ -2,6 +2,7 @@
 import widgets/shortcuts { Command }
 import ./hoops { Hoop }
 import ./play
+import ./stage
 
 pub type Shortcut = choose(Hoop) | turn(Int) | lift(Int) | push(Int) | toss
 
@@ -33,7 +34,7 @@ pub fn press(event: KeyEvent) {
 
   // Whoever aims with the keys will toss with Space, which the last button that they used would
   // take.
-  if not play.has_card and has_match("button:focus") { Window.focus("toss") }
+  if not stage.has_card and has_match("button:focus") { Window.focus("toss") }
 }
 
 // A button keeps Space, and a slider keeps the arrows.

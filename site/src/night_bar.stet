@@ -1,7 +1,7 @@
 // How the night stands. It stays at the top of the window, wherever the player scrolls to aim.
 import ./dealer { last_stall }
 import ./fair { Fair }
-import ./play
+import ./stage
 
 pub view NightBar(fair: Fair) {
   // A toss leaves the purse at once, but these wait for it, so that nothing gives its landing away.
@@ -9,7 +9,7 @@ pub view NightBar(fair: Fair) {
   var best = fair.best
 
   task follow_landings {
-    run while play.airborne is none
+    run while stage.airborne is none
     restart on fair.night.tickets(), fair.best
 
     @tickets = fair.night.tickets()

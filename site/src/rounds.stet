@@ -2,9 +2,9 @@
 import icons { Icon }
 import ./dealer { Round, last_round }
 import ./place
-import ./play
 import ./prize_art { PrizeIcon }
 import ./scores
+import ./travel
 
 const row_size = 9
 
@@ -23,7 +23,7 @@ pub view RoundPicker() {
   }
 
   fn go_to(number: Int) {
-    if Round.of(number) is some(round) and not is_open(round) { play.open_round(round) }
+    if Round.of(number) is some(round) and not is_open(round) { travel.open_round(round) }
   }
 
   <nav aria-label="Rounds">

@@ -5,11 +5,12 @@ import ./bottle_art { BottleFoot, LabelThroughGlass, StandingBottle, covers_dots
 import ./flight { Pose }
 import ./hoop_art { ArcDots, ChalkRing, Hints, HoopShadow, HoopSlice, LyingHoops }
 import ./place
-import ./play { Airborne }
+import ./play
 import ./prize_art { PrizeShelf }
 import ./regions { Regions }
 import ./scenery { Awning, Booth, Counter }
 import ./scoreboard { Scoreboard }
+import ./stage { Airborne }
 import ./windsock { Windsock }
 import ./words { breeze_words }
 
@@ -17,9 +18,9 @@ const far_away = 10_000.0
 
 // The hoop that's off the floor, whether it's in the air or waiting in the hand.
 live raised: Airborne? = if play.can_toss {
-  Airborne { hoop: play.chosen, pose: Pose { center: hand } }
+  Airborne { hoop: stage.chosen, pose: Pose { center: hand } }
 } else {
-  play.airborne
+  stage.airborne
 }
 
 pub view Stall() {
@@ -29,22 +30,22 @@ pub view Stall() {
     aria-label="The stall. {breeze_words(place.dealt.breeze)}."
   >
     <Booth is_night={place.is_night}/>
-    if not play.is_won { <PrizeShelf within_reach={play.prizes_within_reach}/> }
-    <Regions camera={:front} game={play.game}/>
-    <Hints camera={:front} game={play.game}/>
-    for index, bottle in play.game.puzzle.bottles key index {
-      <BottleFoot bottle={bottle} verdict={bottle.verdict(play.game.lying)}/>
+    if not stage.is_won { <PrizeShelf within_reach={play.prizes_within_reach}/> }
+    <Regions camera={:front} game={stage.game}/>
+    <Hints camera={:front} game={stage.game}/>
+    for index, bottle in stage.game.puzzle.bottles key index {
+      <BottleFoot bottle={bottle} verdict={bottle.verdict(stage.game.lying)}/>
     }
-    <LyingHoops camera={:front} lying={play.game.lying}/>
+    <LyingHoops camera={:front} lying={stage.game.lying}/>
     if play.can_toss {
-      <ChalkRing camera={:front} hoop={play.chosen} aim={play.aim}/>
+      <ChalkRing camera={:front} hoop={stage.chosen} aim={play.aim}/>
     }
-    if play.airborne is some(airborne) { <HoopShadow camera={:front} pose={airborne.pose}/> }
+    if stage.airborne is some(airborne) { <HoopShadow camera={:front} pose={airborne.pose}/> }
     <Counter/>
     <Windsock breeze={place.dealt.breeze}/>
-    <Scoreboard game={play.game}/>
+    <Scoreboard game={stage.game}/>
     <BottlesAndHoop/>
-    if play.can_toss { <ArcDots hoop={play.chosen} aim={play.aim}/> }
+    if play.can_toss { <ArcDots hoop={stage.chosen} aim={play.aim}/> }
     if play.can_toss { <Grip/> }
     <Awning/>
   </AimingPicture>
@@ -52,7 +53,7 @@ pub view Stall() {
 
 // These are drawn from the back to the front, with a slice of the raised hoop behind each bottle.
 view BottlesAndHoop() {
-  live bottles = play.game.puzzle.bottles.sorted_by(bottle => -bottle.spot.y)
+  live bottles = stage.game.puzzle.bottles.sorted_by(bottle => -bottle.spot.y)
   live depths = [far_away] + @bottles.map(bottle => F64(bottle.spot.y)) + [-far_away]
 
   for index in 0..=@bottles.size {
@@ -65,7 +66,7 @@ view BottlesAndHoop() {
       />
     }
     if @bottles.get(index) is some(bottle) {
-      <StandingBottle bottle={bottle} verdict={bottle.verdict(play.game.lying)}/>
+      <StandingBottle bottle={bottle} verdict={bottle.verdict(stage.game.lying)}/>
       for behind in @bottles[..index] key behind.spot {
         if covers_dots(bottle.spot, behind.spot) { <LabelThroughGlass bottle={behind}/> }
       }
