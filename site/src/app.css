@@ -21,6 +21,9 @@ main.night {
   --bar-height: 2.6rem;
 }
 
+/* pause.stet can drop any press but a finger's on a slider. */
+.paused :global(input[type=range]) { pointer-events: none }
+
 header { grid-area: header; display: flex; flex-wrap: wrap; align-items: center; gap: 10px 8px }
 
 h1 { flex: 1; margin: 0; white-space: nowrap; font-size: 1.6rem; color: var(--cream) }

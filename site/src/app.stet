@@ -11,6 +11,7 @@ import ./help { Help }
 import ./kept_goes
 import ./keys
 import ./night_bar { NightBar }
+import ./pause
 import ./place
 import ./plan { Plan }
 import ./play
@@ -68,7 +69,12 @@ claim before Go.toss(_, _) { play.toss called }
 claim never uses sound.tone except [play.toss, stallholder.show_answer]
 
 view Page() {
-  <main class="dark" class.night={place.is_night} on.keydown={keys.press(event)}>
+  <main
+    class="dark"
+    class.night={place.is_night}
+    class.paused={pause.is_on}
+    on.keydown={keys.press(event)}
+  >
     <Header/>
     if place.fair is some(fair) { <NightBar fair={fair}/> }
     <div class="stage">

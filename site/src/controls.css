@@ -33,9 +33,6 @@
 .slider { display: grid; grid-template-columns: 4.6rem 1fr 5.2rem; align-items: center; gap: 8px; min-height: 28px }
 .slider input { width: 100%; min-width: 0 }
 
-/* A finger moves a slider even if its press is dropped. */
-.slider .paused { pointer-events: none }
-
 .reading { color: var(--faint); text-align: end; white-space: nowrap; font-variant-numeric: tabular-nums }
 
 #toss {

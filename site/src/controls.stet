@@ -1,19 +1,15 @@
 // The panel where the player picks a hoop, sets its aim and tosses it.
 import icons { Icon }
 import ./aim { Aim, highest_arc, lowest_arc, widest_direction }
-import ./aiming { may_scroll }
+import ./aiming { aiming_pointer }
 import ./hoops { Hoop }
-import ./pause
 import ./play
 import ./stage
 import ./words { direction_words }
 
-// A slider moves as soon as a finger is on it, before it's known whether that will scroll.
-var is_touched = false
-
-fn set_aim(aim: Aim) { play.set_aim(aim, may_scroll: @is_touched) }
-
 pub view Controls() {
+  live pointer = aiming_pointer()
+
   <section class="controls hoop-{stage.chosen.name}" aria-label="Your toss">
     <div class="rack" role="group" aria-label="Hoop">
       for hoop in Hoop.all { <HoopButton hoop={hoop}/> }
@@ -22,25 +18,28 @@ pub view Controls() {
       name="Direction"
       low={-widest_direction}
       high={widest_direction}
-      setting={play.aim.direction}
-      reading={direction_words(play.aim)}
-      on.set={set_aim(Aim { ..play.aim, direction: value })}
+      setting={aiming.aim.direction}
+      reading={direction_words(aiming.aim)}
+      pointer={@pointer}
+      on.set={@pointer.move_to(Aim { ..aiming.aim, direction: value })}
     />
     <Slider
       name="Arc"
       low={lowest_arc}
       high={highest_arc}
-      setting={play.aim.arc}
-      reading="{play.aim.arc}°"
-      on.set={set_aim(Aim { ..play.aim, arc: value })}
+      setting={aiming.aim.arc}
+      reading="{aiming.aim.arc}°"
+      pointer={@pointer}
+      on.set={@pointer.move_to(Aim { ..aiming.aim, arc: value })}
     />
     <Slider
       name="Strength"
       low={0}
       high={100}
-      setting={play.aim.strength}
-      reading="{play.aim.strength}%"
-      on.set={set_aim(Aim { ..play.aim, strength: value })}
+      setting={aiming.aim.strength}
+      reading="{aiming.aim.strength}%"
+      pointer={@pointer}
+      on.set={@pointer.move_to(Aim { ..aiming.aim, strength: value })}
     />
     // This isn't `disabled` during a toss, since it would lose the keyboard's focus each time.
     <button id="toss" aria-disabled={not play.can_toss} on.click={play.toss()}>
@@ -68,36 +67,35 @@ view HoopButton(hoop: Hoop) {
   </button>
 }
 
-view Slider(name: Str, low: Int, high: Int, setting: Int, reading: Str, on.set: Int) {
+view Slider(
+  name: Str,
+  low: Int,
+  high: Int,
+  setting: Int,
+  reading: Str,
+  pointer: aiming_pointer,
+  on.set: Int,
+) {
   // The browser's own slider would stay where the finger put it, so a scroll gets a new one.
   var scrolls = 0
-
-  fn lift() {
-    @is_touched = false
-    play.keep_tried_aims()
-  }
-
-  fn cancel() {
-    @is_touched = false
-    @scrolls += 1
-    play.drop_tried_aims()
-  }
 
   <div class="slider">
     <span aria-hidden="true">{name}</span>
     <input
       key={@scrolls}
       type="range"
-      class.paused={pause.is_on}
       min={low}
       max={high}
       aria-label={name}
       aria-valuetext={reading}
       value={setting}
       on.input={on.set(value.clamp(low, high))}
-      on.pointerdown={@is_touched = may_scroll(event)}
-      on.pointerup={lift()}
-      on.pointercancel={cancel()}
+      on.pointerdown={pointer.press(event)}
+      on.pointerup={pointer.lift()}
+      on.pointercancel={
+        pointer.cancel()
+        @scrolls += 1
+      }
     />
     <span class="reading">{reading}</span>
   </div>

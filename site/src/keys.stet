@@ -1,5 +1,6 @@
 // Playing from the keyboard.
 import widgets/shortcuts { Command }
+import ./aiming
 import ./hoops { Hoop }
 import ./play
 import ./stage
@@ -26,9 +27,9 @@ pub fn press(event: KeyEvent) {
   shortcut = @listener.press(event, commands) else return
   match shortcut {
     :choose(hoop) => play.choose(hoop)
-    :turn(direction) => play.set_aim(play.aim.nudged(direction: direction))
-    :lift(arc) => play.set_aim(play.aim.nudged(arc: arc))
-    :push(strength) => play.set_aim(play.aim.nudged(strength: strength))
+    :turn(direction) => aiming.set_aim(aiming.aim.nudged(direction: direction))
+    :lift(arc) => aiming.set_aim(aiming.aim.nudged(arc: arc))
+    :push(strength) => aiming.set_aim(aiming.aim.nudged(strength: strength))
     :toss => if not event.repeat { play.toss() }
   }
 

@@ -2,6 +2,7 @@
 // land on whatever was behind it. For a moment the page hears no click, tap, Space or Enter.
 import browser
 
+// A finger moves a slider even if its press is dropped, so meanwhile app.css keeps it off them all.
 pub live is_on = begin.running
 
 pub action begin() {

@@ -21,7 +21,7 @@ pub view Plan() {
       <Hints camera={:above} game={stage.game}/>
       <LyingHoops camera={:above} lying={stage.game.lying}/>
       if play.can_toss {
-        <ChalkRing camera={:above} hoop={stage.chosen} aim={play.aim}/>
+        <ChalkRing camera={:above} hoop={stage.chosen} aim={aiming.aim}/>
       }
       if stage.airborne is some(airborne) { <HoopShadow camera={:above} pose={airborne.pose}/> }
       for index, bottle in stage.game.puzzle.bottles key index {

@@ -2,6 +2,7 @@
 import tab
 import widgets/dialog
 import ./aim { Aim }
+import ./aiming
 import ./dealer { Round }
 import ./game { Game }
 import ./hoops { Hoop }
@@ -12,17 +13,6 @@ import ./prizes { Prize, prizes_between }
 import ./scores
 import ./stage
 import ./stallholder
-
-// A finger may turn out to be scrolling, so until it lifts its aims are shown, but not kept.
-var tried_aims: [Aim?; 3] = [none; 3]
-
-live own_aim = @tried_aims[Int(stage.chosen)] else place.aims[Int(stage.chosen)]
-
-pub live aim = if stallholder.has_taken_over {
-  place.dealt.aims[Int(stage.chosen)]
-} else {
-  @own_aim
-}
 
 // The stage shows the player's own go or night, with every toss landed.
 live is_settled = stage.airborne is none and not stallholder.has_taken_over
@@ -48,7 +38,7 @@ pub fn set_out() {
   toss.stop()
   ask_to_walk_on.stop()
   stallholder.step_aside()
-  drop_tried_aims()
+  aiming.drop_tried_aims()
   stage.set_out()
 }
 
@@ -82,33 +72,13 @@ pub fn choose(hoop: Hoop) {
   _ = make(:pick(if stage.game.in_air == hoop { place.game().hoop_after(hoop) } else { hoop }))
 }
 
-pub fn set_aim(new_aim: Aim, may_scroll: Bool = false) {
-  if stallholder.has_taken_over { return }
-  if may_scroll {
-    @tried_aims[Int(stage.chosen)] = new_aim
-  } else {
-    keep_aim(stage.chosen, new_aim)
-  }
-}
-
-pub fn keep_tried_aims() {
-  for hoop in Hoop.all {
-    if @tried_aims[Int(hoop)] is some(tried) { keep_aim(hoop, tried) }
-  }
-}
-
-pub fn drop_tried_aims() { @tried_aims = [none; 3] }
-
-fn keep_aim(hoop: Hoop, new_aim: Aim) {
-  @tried_aims[Int(hoop)] = none
-  _ = make(:aim(hoop, new_aim))
-}
+pub fn keep_aim(hoop: Hoop, aim: Aim) { _ = make(:aim(hoop, aim)) }
 
 pub action toss() {
   skip if running
 
-  if not @can_toss or not make(:move(:toss(stage.chosen, @aim))) { return }
-  await stage.throw(stage.chosen, @aim)
+  if not @can_toss or not make(:move(:toss(stage.chosen, aiming.aim))) { return }
+  await stage.throw(stage.chosen, aiming.aim)
   stage.choose(place.chosen)
 }
 

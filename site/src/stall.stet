@@ -38,14 +38,14 @@ pub view Stall() {
     }
     <LyingHoops camera={:front} lying={stage.game.lying}/>
     if play.can_toss {
-      <ChalkRing camera={:front} hoop={stage.chosen} aim={play.aim}/>
+      <ChalkRing camera={:front} hoop={stage.chosen} aim={aiming.aim}/>
     }
     if stage.airborne is some(airborne) { <HoopShadow camera={:front} pose={airborne.pose}/> }
     <Counter/>
     <Windsock breeze={place.dealt.breeze}/>
     <Scoreboard game={stage.game}/>
     <BottlesAndHoop/>
-    if play.can_toss { <ArcDots hoop={stage.chosen} aim={play.aim}/> }
+    if play.can_toss { <ArcDots hoop={stage.chosen} aim={aiming.aim}/> }
     if play.can_toss { <Grip/> }
     <Awning/>
   </AimingPicture>
