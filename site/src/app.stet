@@ -47,23 +47,23 @@ claim never uses Storage.set except [
   backup.refresh,
 ]
 
-// A go is saved only by `keep` and forgotten only by `end`, which do that only for a numbered
-// round.
+// A go or a score is saved only by these, each of which does that only for its own round.
 claim never uses kept_goes.save except [FreePlay.keep]
 claim never uses kept_goes.forget except [FreePlay.end]
+claim never uses scores.record except [FreePlay.record_score]
 
 // These act only on the go or the night that the player is in. So a night saves no go, a round
 // saves no night, and practicing a stall saves nothing.
-claim never uses FreePlay.keep except [place.press, place.start_over]
+claim never uses FreePlay.keep except [place.make, place.start_over]
 claim never uses FreePlay.end except [place.end_go]
-claim never uses Fair.press except [place.press]
-claim never uses Fair.catch_up except [place.press, place.catch_up]
-claim never uses Fair.save except [place.press, place.catch_up, place.save_night]
+claim never uses FreePlay.record_score except [place.end_go]
+claim never uses Fair.press except [place.make]
+claim never uses Fair.catch_up except [place.make, place.catch_up]
+claim never uses Fair.save except [place.make, place.catch_up, place.save_night]
 claim never uses Fair.open except [place.opened]
 
-// The stallholder's tosses never enter the player's go.
-claim never uses Go.toss except [play.toss, play.hint, play.choose, play.keep_aim, play.move_on]
-claim before Go.toss(_, _) { play.toss called }
+// The stallholder's tosses never enter the player's go. `press` claims that it tosses nothing.
+claim never uses Go.toss except [play.toss, place.press]
 
 // Only a toss that's being watched makes a sound, so picking up a go makes none.
 claim never uses sound.tone except [play.toss, stallholder.show_answer]

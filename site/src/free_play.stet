@@ -6,6 +6,7 @@ import ./game { Game }
 import ./go { Go }
 import ./kept_goes
 import ./press { Press }
+import ./scores
 import ./stall_name { StallName }
 
 pub type FreePlay {
@@ -63,4 +64,10 @@ pub fn FreePlay.end(edit self) {
 
   @has_ended = true
   if @name is :round(round) { kept_goes.forget(round, @go) }
+}
+
+pub fn FreePlay.record_score(self, round: Round, tosses: Int) {
+  proved require @name == :round(round)
+
+  scores.record(round, tosses)
 }

@@ -1,10 +1,12 @@
 // Where the player is, and what they've done there. This is the true go or night, in which a toss
-// is over as soon as it's made. A press is the same to the rest of the page, whichever it's made
-// in.
+// is over as soon as it's made. The rest of the page makes the same presses in either.
 import ./address { Address, PlaceName, place_at, round_at }
+import ./aim { Aim }
 import ./fair { Fair }
 import ./free_play { FreePlay }
 import ./game { Game }
+import ./go { Go }
+import ./hoops { Hoop }
 import ./night { Night }
 import ./press { Press }
 
@@ -77,8 +79,18 @@ fn missed_between(known: Night, found: Night) -> Missed {
   if found.number == known.number and found.moves == known.moves { :aiming } else { :moves }
 }
 
-// If this tab has missed anything, the press only catches up.
+// A toss has its own way in, so that app.stet can say who may make one.
+pub fn toss(hoop: Hoop, aim: Aim) -> Missed { make(:move(:toss(hoop, aim))) }
+
 pub fn press(press: Press) -> Missed {
+  proved require press is not :move(:toss(_, _))
+  claim Go.toss never called
+
+  make(press)
+}
+
+// If this tab has missed anything, the press only catches up.
+fn make(press: Press) -> Missed {
   match edit @place {
     :free(free) => free.press(press)
     :night(fair) => {
@@ -104,8 +116,8 @@ pub fn start_over() {
   free.start_over()
 }
 
-pub fn end_go() {
-  proved require @name is :round(_)
-
+// A night gives its own prizes, as its tosses are made.
+pub fn end_go(tosses: Int) {
   if edit @place is :free(free) { free.end() }
+  if @place is :free(free) and free.name is :round(round) { free.record_score(round, tosses) }
 }

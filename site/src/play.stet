@@ -3,14 +3,12 @@ import tab
 import widgets/dialog
 import ./aim { Aim }
 import ./aiming
-import ./dealer { Round }
 import ./game { Game }
 import ./hoops { Hoop }
 import ./pause
 import ./place { Missed }
 import ./press { Press }
 import ./prizes { Prize, prizes_between }
-import ./scores
 import ./stage
 import ./stallholder
 
@@ -42,27 +40,26 @@ pub fn set_out() {
   stage.set_out()
 }
 
-// Gives false if the stage was out of date, and then only brings it up to date.
+// Makes any press but a toss. Gives false if the stage was out of date, and then only catches up.
 fn make(press: Press) -> Bool {
-  missed = place.press(press)
-  show(missed)
-  missed == :nothing
+  proved require press is not :move(:toss(_, _))
+
+  not show_missed(place.press(press))
 }
 
 // Gives true if the stage was out of date.
-pub fn catch_up() -> Bool {
-  missed = place.catch_up()
-  show(missed)
-  missed != :nothing
-}
+pub fn catch_up() -> Bool { show_missed(place.catch_up()) }
 
-// Another tab's aiming doesn't cut short a toss or a question here, but its moves do.
-fn show(missed: Missed) {
+// Gives true if there was anything to show. Another tab's aiming doesn't cut short a toss or a
+// question here, but its moves do.
+fn show_missed(missed: Missed) -> Bool {
   match missed {
-    :nothing => {}
+    :nothing => return false
     :aiming => if stage.airborne is none { stage.choose(place.chosen) }
     :moves => set_out()
   }
+
+  true
 }
 
 // A hoop that lands well gives way to the next, but a player who has picked up another keeps it.
@@ -77,7 +74,7 @@ pub fn keep_aim(hoop: Hoop, aim: Aim) { _ = make(:aim(hoop, aim)) }
 pub action toss() {
   skip if running
 
-  if not @can_toss or not make(:move(:toss(stage.chosen, aiming.aim))) { return }
+  if not @can_toss or show_missed(place.toss(stage.chosen, aiming.aim)) { return }
   await stage.throw(stage.chosen, aiming.aim)
   stage.choose(place.chosen)
 }
@@ -117,6 +114,8 @@ pub fn next_stall() { move_on(:move(:next_stall)) }
 pub fn next_night() { move_on(:next_night) }
 
 fn move_on(press: Press) {
+  proved require press is :move(:walk_on | :next_stall) | :next_night
+
   if make(press) { set_out() }
 }
 
@@ -125,15 +124,13 @@ task end_won_go {
   run while tab.visible
   restart on stage.times_set_out, stage.is_won
 
-  if stallholder.has_taken_over or not stage.game.is_won() { return }
-  :round(round) = place.name else return
-  place.end_go()
-  record_win(round, stage.game)
+  game = stage.game
+  if not stallholder.has_taken_over and game.is_won() { record_win(game) }
 }
 
-fn record_win(won: Round, finished: Game) {
+fn record_win(finished: Game) {
   proved require finished.is_won()
-  proved require not stallholder.has_taken_over and place.name == :round(won)
+  proved require not stallholder.has_taken_over
 
-  scores.record(won, finished.tosses)
+  place.end_go(finished.tosses)
 }
