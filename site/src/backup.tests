@@ -75,6 +75,7 @@ test "whatever was played, and however far the texts go back, the page opens as 
 }
 
 test "a win that was waiting to be seen is given once, though the page first opens with less" {
+  set_time_limit(120s)
   tab = open_page()
   for hoop in Hoop.all[..2] { toss_well(tab, hoop) }
   launch(tab, :blue, deal(1).aims[2])

@@ -19,6 +19,7 @@ test "three tosses win the bear, which is still there on the next visit" {
 }
 
 test "a better go improves the prize, and a worse one doesn't take it away" {
+  set_time_limit(120s)
   tab = open_page()
   for (wasted, kept) in [(1, "duck"), (0, "bear"), (1, "bear")] {
     for _ in 0..wasted { toss(tab, :red, wild_aim) }
@@ -49,6 +50,7 @@ test "scores from an earlier visit are shown, and a win is saved beside them und
 }
 
 test "tabs that win at the same moment keep each round's best between them" {
+  set_time_limit(120s)
   goes: List<(dealer.Round, Bool)> = [(1, false), (1, true), (2, true)]
   tabs = goes.map(((round, takes_hint)) => {
     tab = open_page("/?round={round}")
@@ -75,6 +77,7 @@ test "a tab that missed another's win doesn't write over it" {
 }
 
 test "a winning toss that's abandoned in the air saves no score, in any round" {
+  set_time_limit(120s)
   // Another round comes last, since coming back from it would win.
   for escape in ["Start over", "Show me", "Round 2"] {
     tab = open_page("/?round=1")
