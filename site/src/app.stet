@@ -54,12 +54,13 @@ claim never uses scores.record except [FreePlay.record_score]
 
 // These act only on the go or the night that the player is in. So a night saves no go, a round
 // saves no night, and practicing a stall saves nothing.
-claim never uses FreePlay.keep except [place.make, place.start_over]
-claim never uses FreePlay.end except [place.end_go]
+claim never uses FreePlay.keep except [place.Place.make, place.Place.start_over]
+claim never uses FreePlay.end except [place.Place.end_go]
 claim never uses FreePlay.record_score except [place.end_go]
-claim never uses Fair.press except [place.make]
-claim never uses Fair.catch_up except [place.make, place.catch_up]
-claim never uses Fair.save except [place.make, place.catch_up, place.save_night]
+claim never uses Fair.press except [place.Place.make]
+claim never uses Fair.catch_up except [place.Place.make, place.catch_up]
+claim never uses Fair.save except [place.Place.make, place.catch_up, place.save_night]
+claim never uses FreePlay.at_round except [place.opened]
 claim never uses Fair.open except [place.opened]
 
 // The stallholder's tosses never enter the player's go. `press` claims that it tosses nothing.

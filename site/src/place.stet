@@ -7,10 +7,13 @@ import ./free_play { FreePlay }
 import ./game { Game }
 import ./go { Go }
 import ./hoops { Hoop }
+import ./kept_goes
 import ./night { Night }
 import ./press { Press }
 
 type Place = free(FreePlay) | night(Fair)
+
+spec fn is_round(place: Place) -> Bool { place is :free(free) and free.name is :round(_) }
 
 var place = opened(place_at(Address.current()))
 
@@ -80,18 +83,20 @@ fn missed_between(known: Night, found: Night) -> Missed {
 }
 
 // A toss has its own way in, so that app.stet can say who may make one.
-pub fn toss(hoop: Hoop, aim: Aim) -> Missed { make(:move(:toss(hoop, aim))) }
+pub fn toss(hoop: Hoop, aim: Aim) -> Missed { @place.make(:move(:toss(hoop, aim))) }
 
 pub fn press(press: Press) -> Missed {
   proved require press is not :move(:toss(_, _))
   claim Go.toss never called
 
-  make(press)
+  @place.make(press)
 }
 
 // If this tab has missed anything, the press only catches up.
-fn make(press: Press) -> Missed {
-  match edit @place {
+fn Place.make(edit self, press: Press) -> Missed {
+  claim if kept_goes.save called { is_round(old self) }
+
+  match edit self {
     :free(free) => free.press(press)
     :night(fair) => {
       known = fair.night
@@ -111,13 +116,23 @@ pub fn catch_up() -> Missed {
   :nothing
 }
 
-pub fn start_over() {
-  :free(free) = edit @place else panic("a night's stall never starts over")
+pub fn start_over() { @place.start_over() }
+
+fn Place.start_over(edit self) {
+  claim if kept_goes.save called { is_round(old self) }
+
+  :free(free) = edit self else panic("a night's stall never starts over")
   free.start_over()
 }
 
 // A night gives its own prizes, as its tosses are made.
 pub fn end_go(tosses: Int) {
-  if edit @place is :free(free) { free.end() }
+  @place.end_go()
   if @place is :free(free) and free.name is :round(round) { free.record_score(round, tosses) }
+}
+
+fn Place.end_go(edit self) {
+  claim if kept_goes.forget called { is_round(old self) }
+
+  if edit self is :free(free) { free.end() }
 }

@@ -78,6 +78,7 @@ test "a tab that missed another's win doesn't write over it" {
 
 test "a winning toss that's abandoned in the air saves no score, in any round" {
   set_time_limit(120s)
+
   // Another round comes last, since coming back from it would win.
   for escape in ["Start over", "Show me", "Round 2"] {
     tab = open_page("/?round=1")
