@@ -2,6 +2,7 @@
 import random { Rng }
 import test_tabs { BrowserTab, css, open_blank_tab, wait }
 import ./dealer { deal }
+import ./go { Go }
 import ./hoops { Hoop }
 import ./night { Night }
 import ./player {
@@ -102,7 +103,7 @@ test "saves from before there was a backup open, and are backed up at once" {
   expect night_bar(tab)[..3] == ["1", "2 of 5", "21"]
 }
 
-test "a tab backs up the night or the scores that it takes from one that has closed" {
+test "a tab backs up the night, the scores or the go that it takes from one that has closed" {
   tab = open_page("/?night")
   slip_in(tab, played(Night(1), "w?"), is_heard: true)
   wait(1s)
@@ -110,7 +111,14 @@ test "a tab backs up the night or the scores that it takes from one that has clo
   expect night_bar(again)[..3] == ["1", "2 of 5", "21"]
   again.store(:local, "scores", `{"fewest":[[2,3]]}`)
   wait(1s)
-  expect force_quit(again, Map(), "/").is_visible("Round 2, bear won")
+  once_more = force_quit(again, Map(), "/")
+  expect once_more.is_visible("Round 2, bear won")
+  var go = Go()
+  go.buy_hint(:red)
+  once_more.store(:local, "go/3", go.text())
+  once_more.click("Round 3")
+  wait(1s)
+  expect tally(force_quit(once_more, Map(), "/?round=3"))[1] == "1"
 }
 
 test "a damaged backup or number harms no save, and the next force quit loses nothing" {

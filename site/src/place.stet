@@ -10,6 +10,7 @@ import ./hoops { Hoop }
 import ./kept_goes
 import ./night { Night }
 import ./press { Press }
+import ./saves
 
 type Place = free(FreePlay) | night(Fair)
 
@@ -66,6 +67,9 @@ pub fn open_afresh(name: PlaceName) {
   @night_set_aside = none
   if name is :round(round) { @latest_round = round }
   save_night()
+
+  // What's opened may have been saved by another tab, or by a later page before Back was pressed.
+  saves.note_change()
 }
 
 // The page may open in a night, which a var's first value can't save.
